@@ -1,0 +1,63 @@
+// These call the real Go sampler. Its secrets are fixed, so a statistical test can't fail by luck.
+
+const secret = "0123456789abcdef0123456789abcdef"
+
+const scales: List<Scale> = [
+  Scale { cap: 1, epsilon: 3 },
+  Scale { cap: 1, epsilon: 1 },
+  Scale { cap: 3, epsilon: 2 },
+  Scale { cap: 5, epsilon: 0.333333 },
+  Scale { cap: 257, epsilon: 1 },
+  Scale { cap: 1_000_000, epsilon: 0.000001 },
+]
+
+fn Scale.width(self) -> F64 { F64(@cap) * 1e6 / F64(@epsilon.units) }
+
+// The chance that the noise is x or more, from the distribution's definition.
+fn Scale.chance_from(self, x: Int) -> F64 {
+  if x <= 0 { return 1.0 - @chance_from(1 - x) }
+  (-F64(x) / @width()).exp() / (1.0 + (-1.0 / @width()).exp())
+}
+
+// With this many draws, an error of 0.005 in any cumulative chance is over four standard errors.
+test "the noise has the discrete Laplace distribution" {
+  set_time_limit(120s)
+  scale = scales[each(0..scales.size)]
+  values = Sampler.draw(secret, "distribution", scale, 200_000).sorted()
+  for step in -24..=24 {
+    near = (F64(step) * scale.width() / 4.0).to_int() else panic("a scale fits in an Int")
+    for x in [near, near + 1] {
+      expected = scale.chance_from(x) * F64(values.size)
+      seen = F64(values.size - values.partition_point(value => value < x))
+      standard_error = (expected * (1.0 - scale.chance_from(x))).sqrt()
+      expect (seen - expected).abs() <= 4.0 * standard_error
+    }
+  }
+}
+
+test "wide noise has no gaps in its low bits" {
+  values = Sampler.draw(secret, "gaps", Scale { cap: 1_000_000, epsilon: 0.000001 }, 16_000)
+  for remainder in 0..16 {
+    expect 880 <= values.count(value => value.floor_mod(16) == remainder) <= 1120
+  }
+}
+
+test "a huge epsilon adds no noise" {
+  scale = Scale { cap: 1, epsilon: Epsilon.units(Int.max_value()) }
+  expect Sampler.draw(secret, "", scale, 100) == List.filled(100, 0)
+}
+
+test "the noise is fixed by the secret and the label, and changes with either" {
+  scale = Scale { cap: 100, epsilon: 1 }
+  values = Sampler.draw(secret, "a", scale, 20)
+  expect Sampler.draw(secret, "a", scale, 20) == values
+  expect Sampler.draw(secret, "b", scale, 20) != values
+  expect Sampler.draw("{secret}!", "a", scale, 20) != values
+}
+
+test "at most 5% of the noise is beyond the margin" (scale: Scale) {
+  expect 2.0 * scale.chance_from(scale.margin() + 1) <= 0.05
+}
+
+expect Scale { cap: 10, epsilon: 0.5 }.margin() == 60
+expect Scale { cap: 1, epsilon: 6 }.margin() == 0
