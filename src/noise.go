@@ -19,7 +19,7 @@ var (
 
 func Draw(secret []byte, label []byte, scale Scale, count Int) []Int {
 	epsilon := big.NewRat(scale.Epsilon.Units(), 1_000_000)
-	ratio := new(big.Rat).Quo(big.NewRat(int64(scale.Cap), 1), epsilon)
+	ratio := new(big.Rat).Quo(big.NewRat(int64(scale.Sensitivity), 1), epsilon)
 	source := newCoins(secret, label)
 	values := make([]Int, count)
 	for i := range values {

@@ -3,15 +3,15 @@
 const secret = "0123456789abcdef0123456789abcdef"
 
 const scales: List<Scale> = [
-  Scale { cap: 1, epsilon: 3 },
-  Scale { cap: 1, epsilon: 1 },
-  Scale { cap: 3, epsilon: 2 },
-  Scale { cap: 5, epsilon: 0.333333 },
-  Scale { cap: 257, epsilon: 1 },
-  Scale { cap: 1_000_000, epsilon: 0.000001 },
+  Scale { sensitivity: 1, epsilon: 3 },
+  Scale { sensitivity: 1, epsilon: 1 },
+  Scale { sensitivity: 3, epsilon: 2 },
+  Scale { sensitivity: 5, epsilon: 0.333333 },
+  Scale { sensitivity: 257, epsilon: 1 },
+  Scale { sensitivity: 2_000_000, epsilon: 0.000001 },
 ]
 
-fn Scale.width(self) -> F64 { F64(@cap) * 1e6 / F64(@epsilon.units) }
+fn Scale.width(self) -> F64 { F64(@sensitivity) * 1e6 / F64(@epsilon.units) }
 
 // The chance that the noise is x or more, from the distribution's definition.
 fn Scale.chance_from(self, x: Int) -> F64 {
@@ -36,19 +36,19 @@ test "the noise has the discrete Laplace distribution" {
 }
 
 test "wide noise has no gaps in its low bits" {
-  values = Sampler.draw(secret, "gaps", Scale { cap: 1_000_000, epsilon: 0.000001 }, 16_000)
+  values = Sampler.draw(secret, "gaps", Scale { sensitivity: 2_000_000, epsilon: 0.000001 }, 16_000)
   for remainder in 0..16 {
     expect 880 <= values.count(value => value.floor_mod(16) == remainder) <= 1120
   }
 }
 
 test "a huge epsilon adds no noise" {
-  scale = Scale { cap: 1, epsilon: Epsilon.units(Int.max_value()) }
+  scale = Scale { sensitivity: 1, epsilon: Epsilon.units(Int.max_value()) }
   expect Sampler.draw(secret, "", scale, 100) == List.filled(100, 0)
 }
 
 test "the noise is fixed by the secret and the label, and changes with either" {
-  scale = Scale { cap: 100, epsilon: 1 }
+  scale = Scale { sensitivity: 100, epsilon: 1 }
   values = Sampler.draw(secret, "a", scale, 20)
   expect Sampler.draw(secret, "a", scale, 20) == values
   expect Sampler.draw(secret, "b", scale, 20) != values
@@ -59,5 +59,5 @@ test "at most 5% of the noise is beyond the margin" (scale: Scale) {
   expect 2.0 * scale.chance_from(scale.margin() + 1) <= 0.05
 }
 
-expect Scale { cap: 10, epsilon: 0.5 }.margin() == 60
-expect Scale { cap: 1, epsilon: 6 }.margin() == 0
+expect Scale { sensitivity: 10, epsilon: 0.5 }.margin() == 60
+expect Scale { sensitivity: 1, epsilon: 6 }.margin() == 0
