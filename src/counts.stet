@@ -1,0 +1,131 @@
+// The only module that sees true counts. They leave it with noise added, or as a fingerprint.
+import csv
+import json
+import sha256
+import ./noise { Noise, Sampler, Scale }
+import ./plan { Plan, Problem }
+import ./reconcile { Measurement, NoisyState }
+
+// The limit on a district or a state. It leaves room for noise, and keeps every published number
+// below 2^53, past which many readers of JSON would round it.
+type TrueCount = Int where 0 <= it <= 1_000_000_000_000_000
+
+data StateCounts { total: TrueCount, districts: List<TrueCount> } where total == districts.sum()
+
+// Identifies a plan with its counts. Someone who had it could test guesses at the counts, so it's
+// never printed.
+pub type Fingerprint = [u8; 32]
+
+// `tables` has the states of each table, all in the plan's order.
+pub type TrueCounts { pub readonly plan: Plan, tables: List<List<StateCounts>> }
+
+data Row { table: Text, state: Text, district: Text, count: TrueCount }
+Row is csv.Csv
+
+// A table, a state and a district.
+type Cell = (Text, Text, Text)
+
+fn describe(cell: Cell) -> Text {
+  "{json.quote(cell.0)} in {json.quote(cell.2)}, {json.quote(cell.1)}"
+}
+
+// There has to be one row for each table and district of the plan. A missing row isn't taken as
+// zero, because the budget that was spent on a truncated file couldn't be had back.
+pub fn parse(source: Str, plan: Plan) -> TrueCounts {
+  claim if succeeds { result.plan == plan }
+
+  var rows = read_rows(source), tables = List<List<StateCounts>>()
+  for each in plan.tables {
+    tables.push(plan.states.map(state => take_state(edit rows, each.name, state)))
+  }
+
+  for cell, _ in rows {
+    fail Problem { message: "the plan doesn't have {describe(cell)}" }
+  }
+
+  TrueCounts { plan, tables }
+}
+
+fn read_rows(source: Str) -> Map<Cell, TrueCount> {
+  var counts = Map<Cell, TrueCount>()
+  rows = csv.decode<Row>(source, ',') catch e { fail Problem { message: "{e}" } }
+  for row in rows {
+    cell: Cell = (row.table, row.state, row.district)
+    if counts.has(cell) {
+      fail Problem { message: "there are two counts for {describe(cell)}" }
+    }
+
+    counts[cell] = row.count
+  }
+
+  counts
+}
+
+fn take_state(edit rows: Map<Cell, TrueCount>, table_name: Str, state: plan.State) -> StateCounts {
+  var total: TrueCount = 0, districts = List<TrueCount>()
+  for district in state.districts {
+    cell: Cell = (table_name, state.name, district)
+    count = rows.swap_remove(cell)
+      else fail Problem { message: "there's no count for {describe(cell)} (write 0 for none)" }
+    total = TrueCount.of(total + count)
+      else fail Problem { message: "the state's total passes 10^15 at {describe(cell)}" }
+    districts.push(count)
+  }
+
+  StateCounts { total, districts }
+}
+
+// Doesn't depend on the order of the rows or on either file's layout.
+pub fn TrueCounts.fingerprint(self) -> Fingerprint {
+  var hash = sha256.Sha256.new()
+  hash.add(json.encode(@plan))
+  for states in @tables {
+    for state in states {
+      for count in state.districts { hash.add(u64(count).be_bytes()) }
+    }
+  }
+
+  hash.digest()
+}
+
+// Returns the noisy states of each table, given each table's scale.
+//
+// Every draw's label holds the fingerprint. So if random bytes are used again, even with another
+// ledger, two different releases still don't share noise that could be subtracted away.
+pub fn TrueCounts.measure(self, scales: [Scale], secret: [u8]) -> List<List<NoisyState>> {
+  require scales.size == @tables.size
+
+  fingerprint = @fingerprint()
+  List.filled_by(@tables.size, at => List.filled_by(@plan.states.size, i => {
+    label = concat([fingerprint, " {at} {i}"])
+    measure_state(@plan.states[i], @tables[at][i], secret, label, scales[at])
+  }))
+}
+
+fn measure_state(
+  state: plan.State,
+  counts: StateCounts,
+  secret: [u8],
+  label: [u8],
+  scale: Scale,
+) -> NoisyState {
+  require counts.districts.size == state.districts.size
+
+  // Each count gets a value of its own from a draw at this scale.
+  claim any Sampler.draw(_, _, drawn_at, _) returned noise {
+    drawn_at == scale
+      and noise.size == counts.districts.size + 1
+      and result.state.noisy == counts.total + noise[0]
+      and result.districts.size == counts.districts.size
+      and every i, count in counts.districts { result.districts[i].noisy == count + noise[i + 1] }
+  }
+
+  noise = Sampler.draw(secret, label, scale, counts.districts.size + 1)
+  NoisyState {
+    state: Measurement { name: state.name, noisy: counts.total + noise[0] },
+    districts: List.filled_by(counts.districts.size, i => Measurement {
+      name: state.districts[i],
+      noisy: counts.districts[i] + noise[i + 1],
+    }),
+  }
+}

@@ -1,0 +1,69 @@
+import ./samples { counts_csv, plan_json, secret }
+
+fn read_counts(source: Str, plan_source: Str = plan_json) -> TrueCounts {
+  parse(source, plan.parse(plan_source))
+}
+
+// Returns what's wrong with the counts after one edit.
+fn problem_with(before: Str, after: Str) -> Text {
+  _ = read_counts(counts_csv.replace(before, after)) catch e { return e.message }
+  "nothing"
+}
+
+test "the rows have to match the plan" {
+  expect problem_with("forms,Utah,West,0\n", "")
+    == `there's no count for "forms" in "West", "Utah" (write 0 for none)`
+  expect problem_with("forms,Utah,West", "forms,Utah,East")
+    == `there are two counts for "forms" in "East", "Utah"`
+  expect problem_with("West,0\n", "West,0\nforms,Iowa,West,1\n")
+    == `the plan doesn't have "forms" in "West", "Iowa"`
+}
+
+test "a count is a whole number that fits" {
+  expect problem_with("9400", each("-1", "1.5", "", "x", "1000000000000001")).contains("line 3")
+  expect problem_with("9400", "999999999981750") == "nothing"
+  expect problem_with("9400", "999999999981751")
+    == `the state's total passes 10^15 at "logins" in "South", "Ohio"`
+}
+
+test "a fingerprint follows the plan and the counts, but not their layout" {
+  fingerprint = read_counts(counts_csv).fingerprint()
+  lines = counts_csv.lines()
+  reordered = "{lines[0]}\r\n{lines[1..].reversed().join("\r\n")}"
+  expect read_counts(reordered, plan_json.replace(" ", "")).fingerprint() == fingerprint
+  expect read_counts(counts_csv.replace("West,0", "West,1")).fingerprint() != fingerprint
+  expect read_counts(counts_csv, plan_json.replace("10", "11")).fingerprint() != fingerprint
+}
+
+test "each count gets its own noise, at its table's scale" {
+  counts = read_counts(counts_csv)
+  scales = counts.plan.scales()
+  for noise in [[1, 2, 3], [4, 5, 6], [7, 8, 9], [-1, -2, -3]] {
+    Sampler.draw.answer_next(noise.map(value => Noise(value)))
+  }
+
+  states = counts.measure(scales, secret).flat_map(states => states)
+  expect states.flat_map(each => [each.state.noisy] + each.districts.map(one => one.noisy))
+    == [27651, 18252, 9403, 3136, 3125, 18, 3087, 2218, 879, 304, 303, -3]
+  expect Sampler.draw.calls.map(call => call.args.scale)
+    == [scales[0], scales[0], scales[1], scales[1]]
+  expect Sampler.draw.calls.all(call => call.args.secret == secret.bytes)
+}
+
+test "no two draws share a label, even in releases that differ by one count or by name" {
+  for counts in [
+    read_counts(counts_csv),
+    read_counts(counts_csv.replace("West,0", "West,1")),
+    read_counts(counts_csv, plan_json.replace("q4", "q3")),
+  ] {
+    _ = counts.measure(counts.plan.scales(), secret)
+  }
+
+  expect Set.of(Sampler.draw.calls.map(call => call.args.label)).size == 12
+}
+
+test "damaged counts are read or refused, and never crash" (position: u16, byte: u8) {
+  var source = copy counts_csv.bytes
+  source[Int(position) % source.size] = byte
+  _ = read_counts(source.utf8_lossy()) catch Problem(_) { return }
+}
