@@ -1,4 +1,5 @@
 // The budget, and every release that has been charged to it.
+import bytes { Bytes }
 import ./counts { TrueCounts }
 import ./noise { Epsilon }
 import ./plan { Cost }
@@ -6,9 +7,12 @@ import ./release { Release }
 
 pub type Ledger { pub readonly budget: Cost, pub readonly releases: List<Release> }
   claim cost_of(@releases) <= @budget.units
+  // allow(slow-guard): a ledger has few releases, however large each one is
   claim every later in 0..@releases.size {
     every earlier in 0..later { @releases[earlier].name != @releases[later].name }
   }
+
+pub Ledger is Bytes { is_saved = true }
 
 spec fn cost_of(releases: [Release]) -> Int { releases.sum(each => each.epsilon.units) }
 

@@ -1,5 +1,6 @@
 // Turns a state's noisy counts into figures that add up. Nothing here is given a true count, so
 // this step costs no privacy.
+import bytes { Bytes }
 
 // A true count plus its noise.
 pub type Noisy = Int where -max_noisy <= it <= max_noisy
@@ -17,6 +18,8 @@ pub data Figure { name: Text, count: Count, low: Int, high: Int }
 
 pub type StateFigures { pub readonly state: Figure, pub readonly districts: List<Figure> }
   claim @districts.sum(district => district.count) == @state.count
+
+pub StateFigures is Bytes
 
 // Both levels' noise has to be of the same scale, which `margin` is the margin of.
 pub fn reconcile(measured: NoisyState, margin: Margin) -> StateFigures uses nothing {

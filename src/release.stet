@@ -1,4 +1,5 @@
 // A release is the figures of every table in a plan, along with what they cost.
+import bytes { Bytes }
 import ./counts { Fingerprint, TrueCounts }
 import ./noise { Scale }
 import ./plan { Cap, Cost, Name }
@@ -13,6 +14,8 @@ pub type Release {
   pub readonly tables: List<Table>,
 }
   claim @tables.sum(each => each.epsilon.units) == @epsilon.units
+
+pub Release is Bytes
 
 pub fn make(counts: TrueCounts, secret: [u8]) -> Release {
   claim if succeeds {

@@ -1,0 +1,30 @@
+// What the commands print. These records have no place for a fingerprint.
+import json { Json }
+import ./ledger { Ledger }
+import ./noise { Epsilon }
+
+data Balance { total: Epsilon, spent: Epsilon, remaining: Epsilon }
+data TableCharge { name: Text, cap: Int, epsilon: Epsilon }
+data Charge { name: Text, epsilon: Epsilon, tables: List<TableCharge> }
+data Statement is Json { budget: Balance, releases: List<Charge> }
+
+// Returns the balance after the first `count` releases.
+fn balance(book: Ledger, count: Size) -> Balance {
+  spent = book.spent_by(count)
+  Balance { total: book.budget, spent, remaining: book.budget - spent }
+}
+
+// The record of the budget: what's left, and what each release and table cost.
+pub fn statement(book: Ledger) -> Text {
+  releases = book.releases.map(made => Charge {
+    name: made.name,
+    epsilon: made.epsilon,
+    tables: made.tables.map(each => TableCharge {
+      name: each.name,
+      cap: each.cap,
+      epsilon: each.epsilon,
+    }),
+  })
+
+  json.pretty(json.encode(Statement { budget: balance(book, releases.size), releases })) + "\n"
+}

@@ -1,0 +1,51 @@
+// Keeps a ledger on disk, as one file in a folder of its own. Runs take turns by locking the
+// folder.
+import bytes
+import io
+import sha256
+import ./ledger { Ledger }
+import ./plan { Cost }
+
+pub table Problem | message: Str {
+  missing         | "there's no ledger here (init makes one)"
+  exists          | "there's a ledger here already"
+  damaged         | "the ledger is damaged, or is from a newer version"
+}
+
+const digest_size = 32
+
+fn file_in(folder: Path) -> Path { "{folder}/ledger" }
+
+// The checksum keeps a damaged file from passing as one with more budget left.
+fn encode(book: Ledger) -> List<u8> {
+  body = bytes.encode(book)
+  concat([sha256.sha256(body), body])
+}
+
+fn decode(saved: [u8]) -> Ledger? {
+  body = try saved.slice(digest_size, saved.size)
+  if not saved.starts_with(sha256.sha256(body)) { return none }
+  bytes.try_decode<Ledger>(body)
+}
+
+pub fn create(folder: Path, budget: Cost) {
+  io.make_private_folders(folder)
+  io.save_new(file_in(folder), encode(Ledger.new(budget))) catch io.Error { reason: :exists, .. } {
+    fail Problem.exists
+  }
+}
+
+pub fn read(folder: Path) -> Ledger {
+  _lock = lock(folder)
+  load(folder)
+}
+
+fn lock(folder: Path) -> io.Lock {
+  io.lock("{folder}/") catch io.Error { reason: :missing, .. } { fail Problem.missing }
+}
+
+// A missing or damaged ledger is never taken as an empty one, since that would renew the budget.
+fn load(folder: Path) -> Ledger {
+  saved = io.read(file_in(folder)) catch io.Error { reason: :missing, .. } { fail Problem.missing }
+  decode(saved) else fail Problem.damaged
+}
