@@ -18,6 +18,13 @@ spec fn cost_of(releases: [Release]) -> Int { releases.sum(each => each.epsilon.
 
 pub type Refusal = over_budget(cost: Epsilon, remaining: Epsilon) | name_taken
 
+pub fn Refusal.message(self) -> Text {
+  match self {
+    :over_budget(cost, remaining) => "the release costs {cost}, and only {remaining} is left"
+    :name_taken => "a release of that name was made from another plan or other counts"
+  }
+}
+
 pub fn Ledger.new(budget: Cost) -> Ledger {
   claim result.budget == budget and result.releases.is_empty()
 

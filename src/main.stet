@@ -3,6 +3,8 @@
 import cli
 import io
 import system
+import ./counts
+import ./ledger
 import ./plan { Cost }
 import ./report
 import ./storage
@@ -14,15 +16,69 @@ data Options {
 }
 
 type Command =
-  | init(Init)  // start a ledger
-  | budget      // print what has been spent, and on what
+  | init(Init)       // start a ledger
+  | release(Inputs)  // charge a release to the budget and print it, or print it again for free
+  | budget           // print what has been spent, and on what
 
 data Init {
   budget: Cost,  // the most that all releases may cost together
 }
 
+data Inputs {
+  plan: cli.File,    // the release's name, epsilon, tables and regions, in JSON
+  counts: cli.File,  // the true counts, in CSV: table,state,district,count
+  random: cli.File,  // at least 32 secret random bytes
+}
+
 Options is cli.Cli { ledger as "--ledger FOLDER", command as "COMMAND" }
 Init is cli.Cli { budget as "--budget EPSILON" }
+
+Inputs is cli.Cli {
+  plan as "--plan FILE", counts as "--counts FILE", random as "--random FILE"
+}
+
+const min_random_bytes = 32
+
+// No more than this is read, so that the file can be a device that never ends.
+const max_random_bytes = 4096
+
+data BadInput { file: Text, message: Text }
+
+fn bad_input(file: cli.File, message: Str) -> BadInput {
+  BadInput { file: "{file.path().display()}", message }
+}
+
+fn read_secret(file: cli.File) -> List<u8> {
+  var reader = io.reader(file.path())
+  if reader.fill(max_random_bytes) < min_random_bytes {
+    fail bad_input(file, "at least {min_random_bytes} random bytes are needed")
+  }
+
+  // Randomness can't be verified, but a blank file is an easy mistake to catch.
+  secret = copy reader.buffered().first_items(max_random_bytes)
+  if secret.all(byte => byte == secret[0]) { fail bad_input(file, "the bytes are all the same") }
+  secret
+}
+
+fn publish(folder: Path, inputs: Inputs) -> Text {
+  planned = plan.parse(io.read(inputs.plan.path())) catch plan.Problem(problem) {
+    fail bad_input(inputs.plan, problem.message)
+  }
+
+  true_counts = counts.parse(
+    io.read_text(inputs.counts.path()),
+    planned,
+  ) catch plan.Problem(problem) {
+    fail bad_input(inputs.counts, problem.message)
+  }
+
+  secret = read_secret(inputs.random)
+  (book, at) = storage.publish(folder, true_counts, secret) catch plan.Problem(problem) {
+    fail bad_input(inputs.plan, problem.message)
+  }
+
+  report.publication(book, at)
+}
 
 // Returns the text to print.
 fn run(folder: Path, command: Command) -> Text {
@@ -31,6 +87,7 @@ fn run(folder: Path, command: Command) -> Text {
       storage.create(folder, init.budget)
       ""
     }
+    :release(inputs) => publish(folder, inputs)
     :budget => report.statement(storage.read(folder))
   }
 }
@@ -45,6 +102,8 @@ fn main() -> u8 {
   folder = options.ledger.path()
   output = run(folder, options.command) catch e {
     return match e {
+      ledger.Refusal(refusal) => complain(1, "refused: {refusal.message()}")
+      BadInput(input) => complain(2, "{input.file}: {input.message}")
       storage.Problem(problem) => complain(2, "{folder.display()}: {problem.message}")
       io.Error(problem) => complain(2, problem.unquoted())
     }

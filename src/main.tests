@@ -1,11 +1,19 @@
 // These tests run the real main, and the real sampler, on a simulated machine.
 import server/scenarios {
   CommandResult, check_all_or_nothing, check_concurrent, read_file_bytes, run_command, write_file,
+  start_command,
 }
+import ./samples { counts_csv, plan_json, secret }
 
 // Runs a test's commands on a machine whose ledger, in the folder book, has a budget of 1.5.
 fn with_ledger(scene: fn()) {
   scenarios.run(main, autostart: false, () => {
+    write_file("q4", plan_json)
+    write_file("q3", plan_json.replace("q4", "q3"))
+    write_file("small", plan_json.replace("q4", "small").replace(`"epsilon": 1`, `"epsilon": 0.5`))
+    write_file("counts", counts_csv)
+    write_file("random", secret)
+    write_file("other-random", "other {secret}")
     expect run_command("init --ledger book --budget 1.5") == CommandResult {}
     scene()
   })
@@ -67,5 +75,98 @@ test "of two inits at once, only one sets the budget" with scenarios {
 test "whatever fails, init makes a whole ledger or none" with scenarios {
   with_ledger(() => {
     check_all_or_nothing("init --ledger new --budget 1", reads: ["budget --ledger new"])
+  })
+}
+
+fn release_of(plan_file: Str, random_file: Str = "random") -> Text {
+  "release --ledger book --plan {plan_file} --counts counts --random {random_file}"
+}
+
+// This also pins the sampler's use of its random bytes.
+const example_report: Str = embed "../example/report.json"
+
+test "a release prints its figures, and goes on the record" with scenarios {
+  with_ledger(() => {
+    expect run_command(release_of("q4")) == CommandResult { stdout: example_report }
+    expect statement()
+      == `{"budget":{"total":1.500000,"spent":1.000000,"remaining":0.500000},`
+        + `"releases":[{"name":"2026-q4","epsilon":1.000000,"tables":[`
+        + `{"name":"logins","cap":10,"epsilon":0.750000},`
+        + `{"name":"forms","cap":2,"epsilon":0.250000}]}]}`
+  })
+}
+
+test "a repeat prints the same bytes, whatever has been spent since" with scenarios {
+  with_ledger(() => {
+    first = run_command(release_of("q4", "other-random"))
+    expect first.exit_code == 0 and first.stdout != example_report
+    expect run_command(release_of("small")).exit_code == 0
+    saved = read_file_bytes("book/ledger")
+    expect run_command(release_of("q4")) == first
+    expect read_file_bytes("book/ledger") == saved
+  })
+}
+
+test "a refused release prints nothing and costs nothing" with scenarios {
+  with_ledger(() => {
+    expect run_command(release_of("q4")).exit_code == 0
+    saved = read_file_bytes("book/ledger")
+    expect run_command(release_of("q3"))
+      == failure(1, "refused: the release costs 1.000000, and only 0.500000 is left")
+    write_file("counts", counts_csv.replace("305", "306"))
+    expect run_command(release_of("q4"))
+      == failure(1, "refused: a release of that name was made from another plan or other counts")
+    expect read_file_bytes("book/ledger") == saved
+  })
+}
+
+test "a mistake in an input names its file, and costs nothing" with scenarios {
+  with_ledger(() => {
+    write_file("short", secret[..31])
+    write_file("zeros", List.filled(64, u8(0)))
+    write_file("thin", plan_json.replace(`"epsilon": 1`, `"epsilon": 0.000001`))
+    write_file("uncapped", plan_json.replace("10", "0"))
+    expect run_command(release_of("q4", "short"))
+      == failure(2, "short: at least 32 random bytes are needed")
+    expect run_command(release_of("q4", "zeros")) == failure(2, "zeros: the bytes are all the same")
+    expect run_command(release_of("nowhere")) == failure(2, "nowhere: no such file or folder")
+    expect run_command(release_of("thin"))
+      == failure(2, `thin: the share of "forms" is below 0.000001`)
+    expect run_command(release_of("uncapped"))
+      == failure(2, `uncapped: "tables[0].cap": must be 1 to 1000000`)
+    write_file("counts", "table,state,district,count\n")
+    expect run_command(release_of("q4"))
+      == failure(2, `counts: there's no count for "logins" in "North", "Ohio" (write 0 for none)`)
+    expect statement() == unspent
+  })
+}
+
+test "a release whose output was lost is charged, and can be printed again" with scenarios {
+  with_ledger(() => {
+    process = start_command(release_of("q4"))
+    process.close_output()
+    expect process.wait_for_exit(1m) == 3
+    expect statement().contains(`"spent":1.000000`)
+    expect run_command(release_of("q4", "other-random")).stdout == example_report
+  })
+}
+
+test "two runs at once act as if one ran after the other" with scenarios {
+  set_time_limit(120s)
+  second = each(
+    release_of("q3"),                  // Only one of the two fits the budget.
+    release_of("small"),               // Both fit.
+    release_of("q4", "other-random"),  // Both have to print the same figures.
+    "budget --ledger book",
+  )
+
+  with_ledger(() => check_concurrent(release_of("q4"), second, reads: ["budget --ledger book"]))
+}
+
+test "whatever fails, a release is on record whole or not at all" with scenarios {
+  set_time_limit(120s)
+  with_ledger(() => {
+    expect run_command(release_of("small")).exit_code == 0
+    check_all_or_nothing(release_of("q4"), reads: ["budget --ledger book"])
   })
 }

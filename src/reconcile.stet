@@ -1,6 +1,7 @@
 // Turns a state's noisy counts into figures that add up. Nothing here is given a true count, so
 // this step costs no privacy.
 import bytes { Bytes }
+import json { Json }
 
 // A true count plus its noise.
 pub type Noisy = Int where -max_noisy <= it <= max_noisy
@@ -20,6 +21,7 @@ pub type StateFigures { pub readonly state: Figure, pub readonly districts: List
   claim @districts.sum(district => district.count) == @state.count
 
 pub StateFigures is Bytes
+pub StateFigures is Json
 
 // Both levels' noise has to be of the same scale, which `margin` is the margin of.
 pub fn reconcile(measured: NoisyState, margin: Margin) -> StateFigures uses nothing {

@@ -2,11 +2,19 @@
 import json { Json }
 import ./ledger { Ledger }
 import ./noise { Epsilon }
+import ./release
 
 data Balance { total: Epsilon, spent: Epsilon, remaining: Epsilon }
 data TableCharge { name: Text, cap: Int, epsilon: Epsilon }
 data Charge { name: Text, epsilon: Epsilon, tables: List<TableCharge> }
 data Statement is Json { budget: Balance, releases: List<Charge> }
+
+data Publication is Json {
+  name: Text,
+  epsilon: Epsilon,
+  budget: Balance,
+  tables: List<release.Table>,
+}
 
 // Returns the balance after the first `count` releases.
 fn balance(book: Ledger, count: Size) -> Balance {
@@ -27,4 +35,19 @@ pub fn statement(book: Ledger) -> Text {
   })
 
   json.pretty(json.encode(Statement { budget: balance(book, releases.size), releases })) + "\n"
+}
+
+// A release's figures. The balance is the one just after it, so a repeat prints the same bytes.
+pub fn publication(book: Ledger, at: Size) -> Text {
+  require at < book.releases.size
+
+  made = book.releases[at]
+  shown = Publication {
+    name: made.name,
+    epsilon: made.epsilon,
+    budget: balance(book, at + 1),
+    tables: made.tables,
+  }
+
+  json.pretty(json.encode(shown)) + "\n"
 }

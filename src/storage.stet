@@ -3,6 +3,7 @@
 import bytes
 import io
 import sha256
+import ./counts { TrueCounts }
 import ./ledger { Ledger }
 import ./plan { Cost }
 
@@ -40,6 +41,18 @@ pub fn read(folder: Path) -> Ledger {
   load(folder)
 }
 
+// Returns the ledger, once it's safely on disk, and the position of the release in it.
+pub fn publish(folder: Path, counts: TrueCounts, secret: [u8]) -> (Ledger, Size) {
+  _lock = lock(folder)
+  var book = load(folder)
+  had = book.releases.size
+  at = book.publish(counts, secret)
+  if book.releases.size > had { save(folder, book) }
+  (book, at)
+}
+
+fn save(folder: Path, book: Ledger) { io.save(file_in(folder), encode(book)) }
+
 fn lock(folder: Path) -> io.Lock {
   io.lock("{folder}/") catch io.Error { reason: :missing, .. } { fail Problem.missing }
 }
@@ -47,5 +60,9 @@ fn lock(folder: Path) -> io.Lock {
 // A missing or damaged ledger is never taken as an empty one, since that would renew the budget.
 fn load(folder: Path) -> Ledger {
   saved = io.read(file_in(folder)) catch io.Error { reason: :missing, .. } { fail Problem.missing }
+
+  // A run that was killed as it saved may have left a ledger that a power cut would undo. Showing
+  // its figures before this sync could give away a release that is then never charged.
+  io.sync(folder)
   decode(saved) else fail Problem.damaged
 }
