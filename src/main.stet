@@ -2,6 +2,7 @@
 // file that can't be used, and with 3 if output was lost.
 import cli
 import io
+import json
 import system
 import ./counts
 import ./ledger
@@ -16,9 +17,10 @@ data Options {
 }
 
 type Command =
-  | init(Init)       // start a ledger
+  | init(Init)  // start a ledger
   | release(Inputs)  // charge a release to the budget and print it, or print it again for free
-  | budget           // print what has been spent, and on what
+  | show(name: Text, Show)  // print an earlier release, without its inputs
+  | budget  // print what has been spent, and on what
 
 data Init {
   budget: Cost,  // the most that all releases may cost together
@@ -30,8 +32,14 @@ data Inputs {
   random: cli.File,  // at least 32 secret random bytes
 }
 
+data Show {
+  csv: Bool,  // print just the figures, as CSV for a spreadsheet
+}
+
 Options is cli.Cli { ledger as "--ledger FOLDER", command as "COMMAND" }
 Init is cli.Cli { budget as "--budget EPSILON" }
+
+Show is cli.Cli
 
 Inputs is cli.Cli {
   plan as "--plan FILE", counts as "--counts FILE", random as "--random FILE"
@@ -80,6 +88,14 @@ fn publish(folder: Path, inputs: Inputs) -> Text {
   report.publication(book, at)
 }
 
+data NoSuchRelease { name: Text }
+
+fn show(folder: Path, name: Str, options: Show) -> Text {
+  book = storage.read(folder)
+  at = book.find(name) else fail NoSuchRelease { name }
+  if options.csv { report.spreadsheet(book, at) } else { report.publication(book, at) }
+}
+
 // Returns the text to print.
 fn run(folder: Path, command: Command) -> Text {
   match command {
@@ -88,6 +104,7 @@ fn run(folder: Path, command: Command) -> Text {
       ""
     }
     :release(inputs) => publish(folder, inputs)
+    :show(name, options) => show(folder, name, options)
     :budget => report.statement(storage.read(folder))
   }
 }
@@ -104,6 +121,7 @@ fn main() -> u8 {
     return match e {
       ledger.Refusal(refusal) => complain(1, "refused: {refusal.message()}")
       BadInput(input) => complain(2, "{input.file}: {input.message}")
+      NoSuchRelease(missing) => complain(2, "no release is named {json.quote(missing.name)}")
       storage.Problem(problem) => complain(2, "{folder.display()}: {problem.message}")
       io.Error(problem) => complain(2, problem.unquoted())
     }

@@ -170,3 +170,38 @@ test "whatever fails, a release is on record whole or not at all" with scenarios
     check_all_or_nothing(release_of("q4"), reads: ["budget --ledger book"])
   })
 }
+
+test "show prints an earlier release, as JSON or as CSV" with scenarios {
+  with_ledger(() => {
+    expect run_command(release_of("q4")).exit_code == 0
+    expect run_command(release_of("small")).exit_code == 0
+    expect run_command("show --ledger book 2026-q4") == CommandResult { stdout: example_report }
+    expect run_command("show --ledger book q3") == failure(2, `no release is named "q3"`)
+    expect run_command("show --ledger book 2026-q4 --csv").stdout == """
+      \u{feff}table,state,district,count,low,high
+      logins,Ohio,,27598,27545,27705
+      logins,Ohio,North,18295,18188,18348
+      logins,Ohio,South,9303,9196,9356
+      logins,Utah,,3119,3051,3211
+      logins,Utah,East,3119,3031,3191
+      logins,Utah,West,0,0,64
+      forms,Ohio,,3068,3032,3128
+      forms,Ohio,North,2194,2134,2230
+      forms,Ohio,South,874,815,911
+      forms,Utah,,304,259,355
+      forms,Utah,East,304,259,355
+      forms,Utah,West,0,0,40
+
+      """
+  })
+}
+
+test "a name with a comma or a formula is safe in a spreadsheet" with scenarios {
+  with_ledger(() => {
+    write_file("q4", plan_json.replace("North", "Doña Ana, N").replace("South", "=1+1"))
+    write_file("counts", counts_csv.replace("North", `"Doña Ana, N"`).replace("South", "=1+1"))
+    expect run_command(release_of("q4")).exit_code == 0
+    rows = run_command("show --ledger book 2026-q4 --csv").stdout
+    expect rows.contains(`logins,Ohio,"Doña Ana, N",`) and rows.contains("'=1+1")
+  })
+}

@@ -1,7 +1,9 @@
 // What the commands print. These records have no place for a fingerprint.
+import csv
 import json { Json }
 import ./ledger { Ledger }
 import ./noise { Epsilon }
+import ./reconcile { Figure }
 import ./release
 
 data Balance { total: Epsilon, spent: Epsilon, remaining: Epsilon }
@@ -51,3 +53,21 @@ pub fn publication(book: Ledger, at: Size) -> Text {
 
   json.pretty(json.encode(shown)) + "\n"
 }
+
+// A release's figures as CSV. A state's own row has no district.
+pub fn spreadsheet(book: Ledger, at: Size) -> Text {
+  var out = csv.Writer.for_people(',', line_ending: :lf)
+  out.write_row(["table", "state", "district", "count", "low", "high"])
+  for each in book.releases[at].tables {
+    for figures in each.states {
+      out.write_row([each.name, figures.state.name, ""] + numbers(figures.state))
+      for district in figures.districts {
+        out.write_row([each.name, figures.state.name, district.name] + numbers(district))
+      }
+    }
+  }
+
+  "\u{feff}" + out.take_text()  // Excel needs the byte-order mark to read UTF-8.
+}
+
+fn numbers(figure: Figure) -> List<Text> { ["{figure.count}", "{figure.low}", "{figure.high}"] }
