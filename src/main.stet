@@ -10,6 +10,30 @@ import ./plan { Cost }
 import ./report
 import ./storage
 
+// Figures are only ever shown from a ledger that is on disk.
+claim before report.publication(book, _) {
+  storage.load returned book or storage.save(_, book) returned _
+}
+
+claim before report.spreadsheet(book, _) { storage.load returned book }
+
+// A save keeps the budget and every release of the ledger that it replaces.
+claim before storage.save(folder, now) {
+  last storage.load(folder) returned was
+    and now.budget == was.budget
+    and now.releases.size >= was.releases.size
+    and now.releases[..was.releases.size] == was.releases
+}
+
+claim never uses files except [
+  files.read,
+  io.lock,
+  io.sync,
+  io.make_private_folders,
+  io.save_new,
+  storage.save,
+]
+
 // Publishes regional counts with noise, within a privacy budget.
 data Options {
   ledger: cli.File,  // the folder that keeps the budget and the releases

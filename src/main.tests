@@ -1,7 +1,7 @@
 // These tests run the real main, and the real sampler, on a simulated machine.
 import server/scenarios {
   CommandResult, check_all_or_nothing, check_concurrent, read_file_bytes, run_command, write_file,
-  start_command,
+  start_command, power_loss, set_disk_fault,
 }
 import ./samples { counts_csv, plan_json, secret }
 
@@ -203,5 +203,22 @@ test "a name with a comma or a formula is safe in a spreadsheet" with scenarios 
     expect run_command(release_of("q4")).exit_code == 0
     rows = run_command("show --ledger book 2026-q4 --csv").stdout
     expect rows.contains(`logins,Ohio,"Doña Ana, N",`) and rows.contains("'=1+1")
+  })
+}
+
+test "figures that were shown are still charged after a failed sync and a power cut"
+    with scenarios {
+  good_syncs = each(0..4)
+  with_ledger(() => {
+    set_disk_fault(:error_after(good_syncs), optional: true)
+    first = run_command(release_of("q4"))
+    expect (first.exit_code == 0) == (first.stdout != "")
+    set_disk_fault(:ok)
+    shown = run_command("show --ledger book 2026-q4").stdout
+    power_loss()
+    if first.stdout != "" or shown != "" {
+      expect statement().contains(`"spent":1.000000`)
+      expect run_command(release_of("q4", "other-random")).stdout == example_report
+    }
   })
 }

@@ -37,12 +37,18 @@ pub fn create(folder: Path, budget: Cost) {
 }
 
 pub fn read(folder: Path) -> Ledger {
+  claim if succeeds { last load returned book and book == result }
+
   _lock = lock(folder)
   load(folder)
 }
 
 // Returns the ledger, once it's safely on disk, and the position of the release in it.
 pub fn publish(folder: Path, counts: TrueCounts, secret: [u8]) -> (Ledger, Size) {
+  claim if succeeds {
+    (last load returned book and book == result.0) or save(folder, result.0) returned _
+  }
+
   _lock = lock(folder)
   var book = load(folder)
   had = book.releases.size
@@ -51,7 +57,11 @@ pub fn publish(folder: Path, counts: TrueCounts, secret: [u8]) -> (Ledger, Size)
   (book, at)
 }
 
-fn save(folder: Path, book: Ledger) { io.save(file_in(folder), encode(book)) }
+fn save(folder: Path, book: Ledger) {
+  claim if succeeds { io.save returned _ }
+
+  io.save(file_in(folder), encode(book))
+}
 
 fn lock(folder: Path) -> io.Lock {
   io.lock("{folder}/") catch io.Error { reason: :missing, .. } { fail Problem.missing }
@@ -59,6 +69,8 @@ fn lock(folder: Path) -> io.Lock {
 
 // A missing or damaged ledger is never taken as an empty one, since that would renew the budget.
 fn load(folder: Path) -> Ledger {
+  claim if succeeds { io.sync(folder) returned _ }
+
   saved = io.read(file_in(folder)) catch io.Error { reason: :missing, .. } { fail Problem.missing }
 
   // A run that was killed as it saved may have left a ledger that a power cut would undo. Showing
