@@ -20,3 +20,23 @@
 5. Published counts are whole numbers, never negative, and a state's districts add up to the state.
 6. True counts reach the figures only with noise added. Reconciliation never sees them.
 7. A figure's range holds the true count at least 95 times in 100.
+
+## Other rules
+- An epsilon has at most six decimal places, and is never rounded on the way in. Shares are whole
+  millionths, by largest remainder, and a plan that leaves a table none is refused.
+- So that figures stay exact in 64 bits and in other people's JSON readers, a cap is at most
+  1,000,000 and a state's true total at most 10^15.
+- A missing, repeated or unplanned row of counts is refused, as is an unknown field in a plan. Extra
+  columns in the counts are ignored. Names are compared byte for byte.
+- A repeat has the same plan, with its lists in the same order, and the same counts, in any order.
+  Corrected counts need a new name, and are charged again.
+- Only the first 4,096 random bytes are used, and they're refused if they're all the same. Using
+  them again for another release gives independent noise.
+- A report's balance is the one just after that release. `budget` has today's.
+- A release stays charged if its output is lost.
+- A ledger's budget can't be changed, and a missing or damaged ledger is never started afresh.
+- There's no national figure. Adding up the states gives one at no cost.
+- Reconciliation pushes counts near zero up on average, and their state's larger counts down. The
+  ranges allow for that, so they aren't always centered on the count.
+- In the CSV, a state's own row has an empty district. The file starts with a byte-order mark, and a
+  name that a spreadsheet would run as a formula gets a ' before it.
