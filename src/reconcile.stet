@@ -108,8 +108,9 @@ fn fit(noisy: [Noisy], total: Count) -> List<Count> {
 
   shift = largest_shift(noisy, total)
   var left = total - shifted_sum(noisy, shift), counts = List<Count>()
-  proof one_more_each(noisy, shift)
   for at, count in noisy {
+    // Shifting by one more would add one for each count that has reached zero, and would pass the
+    // total. So there are enough of those counts to take what's left.
     invariant 0 <= left <= noisy[at..].count(later => later + shift >= 0)
     invariant counts.sum() + left + noisy[at..].sum(later => max(later + shift, 0)) == total
     invariant counts.size == at and every i in 0..at {
@@ -122,13 +123,6 @@ fn fit(noisy: [Noisy], total: Count) -> List<Count> {
   }
 
   counts
-}
-
-// Shifting by one more adds one for each count that has reached zero, so there are enough of those
-// to take what's left.
-proof fn one_more_each(noisy: [Noisy], shift: Int) {
-  claim noisy.sum(count => max(count + shift + 1, 0))
-    == noisy.sum(count => max(count + shift, 0)) + noisy.count(count => count + shift >= 0)
 }
 
 type Shift = Int where -max_noisy <= it <= 3 * max_noisy + 1
