@@ -1,7 +1,7 @@
 // The budget, and every release that has been charged to it.
 import bytes { Bytes }
 import ./counts { TrueCounts }
-import ./noise { Epsilon }
+import ./noise { Epsilon, Sampler }
 import ./plan { Cost }
 import ./release { Release }
 
@@ -60,7 +60,7 @@ pub fn Ledger.publish(edit self, counts: TrueCounts, secret: [u8]) -> Size {
   }
 
   // A repeat gets the recorded release, and no noise is drawn for it.
-  claim if not is_new { identical(self, old self) and release.make never called }
+  claim if not is_new { identical(self, old self) and Sampler.draw never called }
   claim every at, each in had {
     if each.name == counts.plan.name and each.fingerprint == counts.fingerprint() {
       succeeds and result == at
