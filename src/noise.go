@@ -18,12 +18,15 @@ var (
 )
 
 func Draw(secret []byte, label []byte, scale Scale, count Int) []Int {
+	return newCoins(secret, label).draw(scale, count)
+}
+
+func (c coins) draw(scale Scale, count Int) []Int {
 	epsilon := big.NewRat(scale.Epsilon.Units(), 1_000_000)
 	ratio := new(big.Rat).Quo(big.NewRat(int64(scale.Sensitivity), 1), epsilon)
-	source := newCoins(secret, label)
 	values := make([]Int, count)
 	for i := range values {
-		value := source.discreteLaplace(ratio)
+		value := c.discreteLaplace(ratio)
 		if !value.IsInt64() {
 			panic("the noise doesn't fit in 64 bits")
 		}

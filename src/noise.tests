@@ -1,4 +1,5 @@
 // These call the real Go sampler. Its secrets are fixed, so a statistical test can't fail by luck.
+// What's too rare for a sample to show is tested with chosen coins, in test/sampler_test.go.
 
 const secret = "0123456789abcdef0123456789abcdef"
 
@@ -40,6 +41,33 @@ test "wide noise has no gaps in its low bits" {
   for remainder in 0..16 {
     expect 880 <= values.count(value => value.floor_mod(16) == remainder) <= 1120
   }
+}
+
+// Chosen coins can't be passed through the port, so a search found these labels. Noise passes 19
+// scales about once in 100 million draws.
+test "noise from far out in each tail reaches the caller" {
+  scale = Scale { sensitivity: 1, epsilon: 1 }
+  expect Sampler.draw(secret, "tail 537498", scale, 2)[1] == -19
+  expect Sampler.draw(secret, "tail 1548074", scale, 6)[5] == 19
+}
+
+// At the widest scale, two values that are equal almost surely came from the same coins.
+test "no coins are used twice, within a draw or by two labels" {
+  values = ["a", "b"].flat_map(label => Sampler.draw(secret, label, scales[5], 50_000))
+  expect Set.of(values.map(value => value.abs())).size == 100_000
+}
+
+test "every byte of a long secret or label changes the noise" {
+  long = List.filled(4096, u8(7))
+  var seen = Set.of(Sampler.draw(long, long, scales[5], 1))
+  for at in 0..long.size {
+    var changed = copy long
+    changed[at] = 6
+    seen.extend(Sampler.draw(changed, long, scales[5], 1))
+    seen.extend(Sampler.draw(long, changed, scales[5], 1))
+  }
+
+  expect seen.size == 2 * long.size + 1
 }
 
 test "a huge epsilon adds no noise" {
