@@ -107,6 +107,21 @@ test "a repeat prints the same bytes, whatever has been spent since" with scenar
   })
 }
 
+// The first version of the program saved this, with a budget of 1.5 and the example's release.
+// Never make it again, since it stands for the ledgers that users already have.
+const first_ledger: [u8] = embed "../test/first.ledger"
+
+test "a ledger from the first version keeps its figures, its balance and its free repeats"
+    with scenarios {
+  with_ledger(() => {
+    write_file("book/ledger", first_ledger)
+    expect run_command(release_of("q4", "other-random")) == CommandResult { stdout: example_report }
+    expect run_command(release_of("q3")).exit_code == 1
+    expect run_command(release_of("small")).exit_code == 0
+    expect run_command("show --ledger book 2026-q4") == CommandResult { stdout: example_report }
+  })
+}
+
 test "a refused release prints nothing and costs nothing" with scenarios {
   with_ledger(() => {
     expect run_command(release_of("q4")).exit_code == 0

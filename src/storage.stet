@@ -17,19 +17,42 @@ const digest_size = 32
 
 fn file_in(folder: Path) -> Path { "{folder}/ledger" }
 
-// The checksum keeps a damaged file from passing as one with more budget left.
+// The file is a checksum and then the ledger. The checksum keeps a damaged file from passing as one
+// with more budget left.
+spec fn is_file_of(saved: [u8], book: Ledger) -> Bool {
+  is_intact(saved) and bytes.spells(saved[digest_size..], book)
+}
+
+spec fn is_intact(saved: [u8]) -> Bool {
+  saved.size >= digest_size and saved[..digest_size] == sha256.sha256_of(saved[digest_size..])
+}
+
 fn encode(book: Ledger) -> List<u8> {
+  claim is_file_of(result, book)
+
   body = bytes.encode(book)
   concat([sha256.sha256(body), body])
 }
 
 fn decode(saved: [u8]) -> Ledger? {
+  claim every book: Ledger {
+    if is_file_of(saved, book) { result == book }
+  }
+
+  claim if not is_intact(saved) { result is none }
+
   body = try saved.slice(digest_size, saved.size)
   if not saved.starts_with(sha256.sha256(body)) { return none }
   bytes.try_decode<Ledger>(body)
 }
 
 pub fn create(folder: Path, budget: Cost) {
+  claim before io.save_new(path, saved, _) {
+    path == file_in(folder) and is_file_of(saved, Ledger.new(budget))
+  }
+
+  claim if succeeds { io.save_new returned _ }
+
   io.make_private_folders(folder)
   io.save_new(file_in(folder), encode(Ledger.new(budget))) catch io.Error { reason: :exists, .. } {
     fail Problem.exists
@@ -58,6 +81,11 @@ pub fn publish(folder: Path, counts: TrueCounts, secret: [u8]) -> (Ledger, Size)
 }
 
 fn save(folder: Path, book: Ledger) {
+  claim before io.save(path, saved, durable) {
+    path == file_in(folder) and is_file_of(saved, book) and durable
+  }
+
+  claim never uses files except [io.save]
   claim if succeeds { io.save returned _ }
 
   io.save(file_in(folder), encode(book))
@@ -69,7 +97,16 @@ fn lock(folder: Path) -> io.Lock {
 
 // A missing or damaged ledger is never taken as an empty one, since that would renew the budget.
 fn load(folder: Path) -> Ledger {
-  claim if succeeds { io.sync(folder) returned _ }
+  claim before io.read(path, _) { path == file_in(folder) }
+  claim if succeeds {
+    last io.read returned saved and is_intact(saved) and every book: Ledger {
+      if is_file_of(saved, book) { result == book }
+    }
+  }
+
+  claim if succeeds {
+    after io.read returned _ { io.sync(folder) returned _ }
+  }
 
   saved = io.read(file_in(folder)) catch io.Error { reason: :missing, .. } { fail Problem.missing }
 
