@@ -18,6 +18,8 @@ pub type Fingerprint = [u8; 32]
 
 // `tables` has the states of each table, all in the plan's order.
 pub type TrueCounts { pub readonly plan: Plan, tables: List<List<StateCounts>> }
+  claim @tables.size == @plan.tables.size
+  claim every states in @tables { states.size == @plan.states.size }
 
 data Row { table: Text, state: Text, district: Text, count: TrueCount }
 Row is csv.Csv
@@ -89,17 +91,64 @@ pub fn TrueCounts.fingerprint(self) -> Fingerprint {
 }
 
 // Returns the noisy states of each table, given each table's scale.
-//
-// Every draw's label holds the fingerprint. So if random bytes are used again, even with another
-// ledger, two different releases still don't share noise that could be subtracted away.
 pub fn TrueCounts.measure(self, scales: [Scale], secret: [u8]) -> List<List<NoisyState>> {
   require scales.size == @tables.size
+  claim result.size == @tables.size
+  claim every at in 0..@tables.size { @is_measured(result[at], at, scales[at], secret) }
 
   fingerprint = @fingerprint()
   List.filled_by(@tables.size, at => List.filled_by(@plan.states.size, i => {
-    label = concat([fingerprint, " {at} {i}"])
+    label = label_of(fingerprint, at, i)
     measure_state(@plan.states[i], @tables[at][i], secret, label, scales[at])
   }))
+}
+
+// These are the states of the table at `at`, each with the noise that the sampler gave for this
+// secret and scale, and for that state's own label.
+pub spec fn TrueCounts.is_measured(
+  self,
+  states: [NoisyState],
+  at: Size,
+  scale: Scale,
+  secret: [u8],
+) -> Bool {
+  states.size == @plan.states.size and every i in 0..states.size {
+    any Sampler.draw(key, label, drawn_at, _) returned noise {
+      key == secret
+        and label == label_of(@fingerprint(), at, i)
+        and drawn_at == scale
+        and is_noised(states[i], @plan.states[i], @tables[at][i], noise)
+    }
+  }
+}
+
+// Each count has its region's name, and a value of its own from the noise.
+spec fn is_noised(
+  measured: NoisyState,
+  state: plan.State,
+  counts: StateCounts,
+  noise: [Noise],
+) -> Bool {
+  noise.size == counts.districts.size + 1
+    and measured.state.name == state.name
+    and measured.state.noisy == counts.total + noise[0]
+    and measured.districts.size == counts.districts.size
+    and state.districts.size == counts.districts.size
+    and every i, count in counts.districts {
+      measured.districts[i].name == state.districts[i]
+        and measured.districts[i].noisy == count + noise[i + 1]
+    }
+}
+
+// Every draw's label holds the fingerprint. So if random bytes are used again, even with another
+// ledger, two different releases still don't share noise that could be subtracted away.
+fn label_of(fingerprint: Fingerprint, at: Size, state: Size) -> List<u8> {
+  concat([fingerprint, " {at} {state}"])
+}
+
+// No two states, tables or fingerprints share a label.
+pub proof fn labels_differ(a: (Fingerprint, Size, Size), b: (Fingerprint, Size, Size)) {
+  claim if label_of(a.0, a.1, a.2) == label_of(b.0, b.1, b.2) { a == b }
 }
 
 fn measure_state(
@@ -111,13 +160,11 @@ fn measure_state(
 ) -> NoisyState {
   require counts.districts.size == state.districts.size
 
-  // Each count gets a value of its own from a draw at this scale.
-  claim any Sampler.draw(_, _, drawn_at, _) returned noise {
-    drawn_at == scale
-      and noise.size == counts.districts.size + 1
-      and result.state.noisy == counts.total + noise[0]
-      and result.districts.size == counts.districts.size
-      and every i, count in counts.districts { result.districts[i].noisy == count + noise[i + 1] }
+  claim any Sampler.draw(key, labeled, drawn_at, _) returned noise {
+    key == secret
+      and labeled == label
+      and drawn_at == scale
+      and is_noised(result, state, counts, noise)
   }
 
   noise = Sampler.draw(secret, label, scale, counts.districts.size + 1)

@@ -76,6 +76,9 @@ pub fn Ledger.publish(edit self, counts: TrueCounts, secret: [u8]) -> Size {
     cost_of(@releases) == cost_of(had) + counts.plan.epsilon.units
   }
 
+  // Its figures have the noise that it was charged for.
+  claim if is_new and succeeds { @releases[result].is_drawn_from(counts, secret) }
+
   if @find(counts.plan.name) is some(at) {
     if @releases[at].fingerprint != counts.fingerprint() { fail Refusal.name_taken }
     return at

@@ -54,6 +54,16 @@ pub fn Plan.scales(self) -> List<Scale> {
       and every i, each in @tables { result[i].sensitivity == 2 * each.cap }
   }
 
+  // Each share is within a millionth of its weight's part of the whole.
+  spec whole = @tables.sum(each => each.weight)
+  claim if succeeds {
+    every i, each in @tables {
+      (result[i].epsilon.units * whole - @epsilon.units * each.weight).abs() < whole
+    }
+  }
+
+  claim if every each in @tables { @epsilon.units * each.weight >= whole } { succeeds }
+
   shares = Epsilon.units(@epsilon.units).split_by_weights(@tables.map(each => Int(each.weight)))
     else panic("there's a table, and every weight is positive")
   if shares.find_where(share => share <= 0) is some(at) {
