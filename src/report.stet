@@ -4,7 +4,7 @@ import json { Json }
 import ./ledger { Ledger }
 import ./noise { Epsilon }
 import ./reconcile { Figure }
-import ./release
+import ./release { Release }
 
 data Balance { total: Epsilon, spent: Epsilon, remaining: Epsilon }
 data TableCharge { name: Text, cap: Int, epsilon: Epsilon }
@@ -18,6 +18,45 @@ data Publication is Json {
   tables: List<release.Table>,
 }
 
+// The text is JSON for the ledger's balance, and for what every release and table cost.
+pub spec fn is_statement(text: [u8], book: Ledger) -> Bool {
+  any shown: Statement {
+    json.means(text, shown)
+      and shown.budget.is_after(book.releases, book.budget)
+      and shown.releases.size == book.releases.size
+      and every at, made in book.releases { shown.releases[at].is_for(made) }
+  }
+}
+
+// The text is JSON for the release at `at`, with the balance just after it.
+pub spec fn is_publication(text: [u8], book: Ledger, at: Size) -> Bool {
+  at < book.releases.size and any shown: Publication {
+    json.means(text, shown)
+      and shown.name == book.releases[at].name
+      and shown.epsilon == book.releases[at].epsilon
+      and shown.tables == book.releases[at].tables
+      and shown.budget.is_after(book.releases[..at + 1], book.budget)
+  }
+}
+
+spec fn Balance.is_after(self, releases: [Release], budget: Epsilon) -> Bool {
+  @total == budget
+    and @spent.units == releases.sum(made => made.epsilon.units)
+    and @remaining.units == @total.units - @spent.units
+    and @remaining.units >= 0
+}
+
+spec fn Charge.is_for(self, made: Release) -> Bool {
+  @name == made.name
+    and @epsilon == made.epsilon
+    and @tables.size == made.tables.size
+    and every at, each in made.tables {
+      @tables[at].name == each.name
+        and @tables[at].cap == each.cap
+        and @tables[at].epsilon == each.epsilon
+    }
+}
+
 // Returns the balance after the first `count` releases.
 fn balance(book: Ledger, count: Size) -> Balance {
   spent = book.spent_by(count)
@@ -26,6 +65,8 @@ fn balance(book: Ledger, count: Size) -> Balance {
 
 // The record of the budget: what's left, and what each release and table cost.
 pub fn statement(book: Ledger) -> Text {
+  claim is_statement(result, book)
+
   releases = book.releases.map(made => Charge {
     name: made.name,
     epsilon: made.epsilon,
@@ -42,6 +83,7 @@ pub fn statement(book: Ledger) -> Text {
 // A release's figures. The balance is the one just after it, so a repeat prints the same bytes.
 pub fn publication(book: Ledger, at: Size) -> Text {
   require at < book.releases.size
+  claim is_publication(result, book, at)
 
   made = book.releases[at]
   shown = Publication {
