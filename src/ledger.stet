@@ -76,8 +76,12 @@ pub fn Ledger.publish(edit self, counts: TrueCounts, secret: [u8]) -> Size {
     cost_of(@releases) == cost_of(had) + counts.plan.epsilon.units
   }
 
-  // Its figures have the noise that it was charged for.
-  claim if is_new and succeeds { @releases[result].is_drawn_from(counts, secret) }
+  // It's all that is added, and its figures have the noise that it was charged for.
+  claim if is_new and succeeds {
+    result == had.size
+      and @releases.size == had.size + 1
+      and @releases[result].is_drawn_from(counts, secret)
+  }
 
   if @find(counts.plan.name) is some(at) {
     if @releases[at].fingerprint != counts.fingerprint() { fail Refusal.name_taken }

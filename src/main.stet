@@ -4,7 +4,7 @@ import cli
 import io
 import json
 import system
-import ./counts
+import ./counts { TrueCounts }
 import ./ledger
 import ./plan { Cost }
 import ./report
@@ -16,6 +16,15 @@ claim before report.publication(book, _) {
 }
 
 claim before report.spreadsheet(book, _) { storage.load returned book }
+
+// All that's printed, apart from the help, is the answer to the command line.
+claim before io.write_stdout(output) {
+  any cli.read<Options>(_, _, _, _, _) returned options {
+    is_answer(output, options.ledger.path(), options.command)
+  }
+}
+
+claim never uses Stdout except [io.write_stdout, cli.read, cli.report]
 
 // A save keeps the budget and every release of the ledger that it replaces.
 claim before storage.save(folder, now) {
@@ -92,7 +101,32 @@ fn read_secret(file: cli.File) -> List<u8> {
   secret
 }
 
+// The counts were parsed from the two files that the command line names.
+spec fn is_read_from(true_counts: TrueCounts, inputs: Inputs) -> Bool {
+  has_plan = any io.read(path, _) returned source {
+    path == inputs.plan.path() and plan.parse(source) returned true_counts.plan
+  }
+
+  has_plan and any io.read_text(path, _) returned source {
+    path == inputs.counts.path() and counts.parse(source, true_counts.plan) returned true_counts
+  }
+}
+
+// The output reports a release on record that has this plan's name and these counts' fingerprint.
+spec fn is_release(output: [u8], folder: Path, inputs: Inputs) -> Bool {
+  any storage.publish(kept_in, true_counts, secret) returned (book, at) {
+    kept_in == folder
+      and is_read_from(true_counts, inputs)
+      and read_secret(inputs.random) returned secret
+      and report.is_publication(output, book, at)
+      and book.releases[at].name == true_counts.plan.name
+      and book.releases[at].fingerprint == true_counts.fingerprint()
+  }
+}
+
 fn publish(folder: Path, inputs: Inputs) -> Text {
+  claim if succeeds { is_release(result, folder, inputs) }
+
   planned = plan.parse(io.read(inputs.plan.path())) catch plan.Problem(problem) {
     fail bad_input(inputs.plan, problem.message)
   }
@@ -114,14 +148,46 @@ fn publish(folder: Path, inputs: Inputs) -> Text {
 
 data NoSuchRelease { name: Text }
 
+// The output reports the release of this name.
+spec fn is_shown(output: [u8], folder: Path, name: Str, options: Show) -> Bool {
+  any storage.load(kept_in) returned book {
+    kept_in == folder and any at in 0..book.releases.size {
+      book.releases[at].name == name
+        and if options.csv {
+          output == report.spreadsheet(book, at).bytes
+        } else {
+          report.is_publication(output, book, at)
+        }
+    }
+  }
+}
+
 fn show(folder: Path, name: Str, options: Show) -> Text {
+  claim if succeeds { is_shown(result, folder, name, options) }
+  claim if fails NoSuchRelease(_) {
+    last storage.load(folder) returned book and every made in book.releases { made.name != name }
+  }
+
   book = storage.read(folder)
   at = book.find(name) else fail NoSuchRelease { name }
   if options.csv { report.spreadsheet(book, at) } else { report.publication(book, at) }
 }
 
+spec fn is_answer(output: [u8], folder: Path, command: Command) -> Bool {
+  match command {
+    :init(init) => output.size == 0 and storage.create(folder, init.budget) returned _
+    :release(inputs) => is_release(output, folder, inputs)
+    :show(name, options) => is_shown(output, folder, name, options)
+    :budget => any storage.load(kept_in) returned book {
+      kept_in == folder and report.is_statement(output, book)
+    }
+  }
+}
+
 // Returns the text to print.
 fn run(folder: Path, command: Command) -> Text {
+  claim if succeeds { is_answer(result, folder, command) }
+
   match command {
     :init(init) => {
       storage.create(folder, init.budget)
@@ -138,6 +204,9 @@ fn complain(exit_code: u8, message: Str) -> u8 {
 }
 
 fn main() -> u8 {
+  claim io.write_stdout.calls.size <= 1
+  claim if result == 0 { io.write_stdout returned _ or cli.report called }
+
   system.private_file_modes()
   options = cli.read<Options>("private-counts") catch e { return cli.report(e) }
   folder = options.ledger.path()

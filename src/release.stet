@@ -21,7 +21,9 @@ pub Release is Bytes
 // its counts, and its figures are worked out from those noisy counts alone.
 pub spec fn Release.is_drawn_from(self, counts: TrueCounts, secret: [u8]) -> Bool {
   any TrueCounts.measure(_, scales, _) returned measured {
-    @tables.size == counts.plan.tables.size
+    @name == counts.plan.name
+      and @epsilon == counts.plan.epsilon
+      and @tables.size == counts.plan.tables.size
       and scales.size == @tables.size
       and measured.size == @tables.size
       and every at, each in @tables {

@@ -69,7 +69,14 @@ pub fn read(folder: Path) -> Ledger {
 // Returns the ledger, once it's safely on disk, and the position of the release in it.
 pub fn publish(folder: Path, counts: TrueCounts, secret: [u8]) -> (Ledger, Size) {
   claim if succeeds {
-    (last load returned book and book == result.0) or save(folder, result.0) returned _
+    (last load(folder) returned book and book == result.0) or save(folder, result.0) returned _
+  }
+
+  // All that a save adds is the release of these counts, with the noise that it's charged for.
+  claim before save(_, now) {
+    last load(folder) returned was
+      and now.releases.size == was.releases.size + 1
+      and now.releases[was.releases.size].is_drawn_from(counts, secret)
   }
 
   _lock = lock(folder)
