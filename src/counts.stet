@@ -36,8 +36,22 @@ fn describe(cell: Cell) -> Text {
 pub fn parse(source: Str, plan: Plan) -> TrueCounts {
   claim if succeeds { result.plan == plan }
 
+  // Each count is the one in the row for its own table, state and district.
+  claim if succeeds {
+    last read_rows(source) returned given and every at, each in plan.tables {
+      every i, state in plan.states { result.tables[at][i].is_in(given, each.name, state) }
+    }
+  }
+
   var rows = read_rows(source), tables = List<List<StateCounts>>()
-  for each in plan.tables {
+  spec given = rows
+  for at, each in plan.tables {
+    invariant is_part_of(rows, given)
+    invariant tables.size == at and every t in 0..at {
+      tables[t].size == plan.states.size
+        and every i, state in plan.states { tables[t][i].is_in(given, plan.tables[t].name, state) }
+    }
+
     tables.push(plan.states.map(state => take_state(edit rows, each.name, state)))
   }
 
@@ -46,6 +60,23 @@ pub fn parse(source: Str, plan: Plan) -> TrueCounts {
   }
 
   TrueCounts { plan, tables }
+}
+
+spec fn StateCounts.is_in(
+  self,
+  rows: Map<Cell, TrueCount>,
+  table_name: Text,
+  state: plan.State,
+) -> Bool {
+  @districts.size == state.districts.size and every i, district in state.districts {
+    rows.get((table_name, state.name, district)) == @districts[i]
+  }
+}
+
+spec fn is_part_of(rows: Map<Cell, TrueCount>, all: Map<Cell, TrueCount>) -> Bool {
+  every cell: Cell {
+    if rows.has(cell) { all.get(cell) == rows.get(cell) }
+  }
 }
 
 fn read_rows(source: Str) -> Map<Cell, TrueCount> {
@@ -64,8 +95,16 @@ fn read_rows(source: Str) -> Map<Cell, TrueCount> {
 }
 
 fn take_state(edit rows: Map<Cell, TrueCount>, table_name: Str, state: plan.State) -> StateCounts {
+  claim is_part_of(rows, old rows)
+  claim if succeeds { result.is_in(old rows, table_name, state) }
+
   var total: TrueCount = 0, districts = List<TrueCount>()
-  for district in state.districts {
+  for at, district in state.districts {
+    invariant is_part_of(rows, old rows)
+    invariant districts.size == at and every i in 0..at {
+      (old rows).get((table_name, state.name, state.districts[i])) == districts[i]
+    }
+
     cell: Cell = (table_name, state.name, district)
     count = rows.swap_remove(cell)
       else fail Problem { message: "there's no count for {describe(cell)} (write 0 for none)" }

@@ -35,6 +35,44 @@ test "a fingerprint follows the plan and the counts, but not their layout" {
   expect read_counts(counts_csv, plan_json.replace("10", "11")).fingerprint() != fingerprint
 }
 
+// Inputs with one fingerprint would pass as a repeat, and would share their noise.
+test "a change to any byte of any count changes the fingerprint" {
+  lines = counts_csv.lines()
+  var seen = Set.of([read_counts(counts_csv).fingerprint()])
+  for at in 1..lines.size {
+    (cell, some(digits)) = lines[at].cut_last(',') else panic("a row has commas")
+    count = digits.to_int() else panic("a row ends with its count")
+    for byte in 0..7 {
+      var changed = lines.map(line => "{line}")
+      changed[at] = "{cell},{count ^ (1 << (8 * byte))}"
+      seen.add(read_counts(changed.join("\n")).fingerprint())
+    }
+  }
+
+  expect seen.size == 1 + 8 * 7
+}
+
+test "moving counts between districts, states or tables changes the fingerprint" {
+  (first, second) = each(("North", "South"), ("Ohio,South", "Utah,East"), ("logins", "forms"))
+  swapped = counts_csv.replace(first, "?").replace(second, first).replace("?", second)
+  expect read_counts(swapped).fingerprint() != read_counts(counts_csv).fingerprint()
+}
+
+test "a change to any field of the plan changes the fingerprint" {
+  (before, after) = each(
+    ("q4", "q3"),
+    (`"epsilon": 1`, `"epsilon": 1.000001`),
+    (`"cap": 2`, `"cap": 3`),
+    (`"weight": 3`, `"weight": 4`),
+    ("forms", "claims"),
+    ("Utah", "Iowa"),
+    ("West", "Far West"),
+  )
+
+  changed = read_counts(counts_csv.replace(before, after), plan_json.replace(before, after))
+  expect changed.fingerprint() != read_counts(counts_csv).fingerprint()
+}
+
 test "each count gets its own noise, at its table's scale" {
   counts = read_counts(counts_csv)
   scales = counts.plan.scales()
