@@ -237,3 +237,112 @@ test "figures that were shown are still charged after a failed sync and a power 
     }
   })
 }
+
+test "a release never starts a missing or damaged ledger afresh" with scenarios {
+  with_ledger(() => {
+    write_file("empty/other", "")
+    expect run_command(release_of("q4").replace("book", "empty"))
+      == failure(2, "empty: there's no ledger here (init makes one)")
+    expect read_file_bytes("empty/ledger") is none
+
+    var damaged = copy first_ledger
+    damaged[damaged.size - 1] ^= 1
+    write_file("book/ledger", damaged)
+    expect run_command(release_of("small"))
+      == failure(2, "book: the ledger is damaged, or is from a newer version")
+    expect read_file_bytes("book/ledger") == damaged
+  })
+}
+
+test "the first 4,096 random bytes count, and no more" with scenarios {
+  with_ledger(() => {
+    var reports = List<Text>()
+    for at in [0, 1, 32, 4095, 4096, 4097] {
+      var random = List.filled_by(5000, i => u8(i % 251))
+      random[at] ^= 1
+      write_file("random", random)
+      expect run_command("init --ledger book{at} --budget 1") == CommandResult {}
+      reports.push(run_command(release_of("q4").replace("book", "book{at}")).stdout)
+    }
+
+    expect Set.of(reports[..5]).size == 5 and reports[5] == reports[4]
+  })
+}
+
+// A plain model of the ledger in the folder book. Its amounts are in hundredths.
+data ModelRelease { name: Text, cost: Int, report: Text }
+type Model { releases: List<ModelRelease> = [] }
+
+fn hundredths(amount: Int) -> Text { "{amount / 100}.{(amount % 100).zero_pad(2)}0000" }
+
+fn balance_of(spent: Int) -> Text {
+  `"budget":{"total":1.500000,`
+    + "\"spent\":{hundredths(spent)},\"remaining\":{hundredths(150 - spent)}}"
+}
+
+fn Model.spent(self) -> Int { @releases.sum(each => each.cost) }
+
+// Runs a release, with random bytes that differ from those of any earlier one that was made.
+fn Model.release(edit self, name: Str, cost: Int) {
+  write_file("plan", plan_json.replace("2026-q4", name).replace(": 1,", ": {hundredths(cost)},"))
+  write_file("random", "{secret}{@releases.size}")
+  ran = run_command(release_of("plan"))
+  if @releases.first_where(each => each.name == name) is some(earlier) {
+    expect (ran.exit_code, ran.stdout)
+      == if earlier.cost == cost { (0, earlier.report) } else { (1, "") }
+  } else if @spent() + cost > 150 {
+    expect (ran.exit_code, ran.stdout) == (1, "")
+  } else {
+    heading = "\{\"name\":\"{name}\",\"epsilon\":{hundredths(cost)},{balance_of(@spent() + cost)}"
+    expect ran.exit_code == 0 and ran.stdout.words().list().join("").starts_with(heading)
+    @releases.push(ModelRelease { name, cost, report: ran.stdout })
+  }
+}
+
+// Compares `budget`, and `show` for each of the names, with the model.
+fn Model.compare(self, names: [Text]) {
+  expect statement().starts_with("\{{balance_of(@spent())},")
+  printed = json.parse(statement())
+  expect printed.at("releases")
+      .items()
+      .map(each => (each.at("name").text() + "", each.at("epsilon").decimal(0, 150, 2)))
+    == @releases.map(each => (each.name, each.cost))
+
+  for name in names {
+    expect run_command("show --ledger book {name}")
+      == match @releases.first_where(each => each.name == name) {
+        some(made) => CommandResult { stdout: made.report }
+        none => failure(2, "no release is named \"{name}\"")
+      }
+  }
+}
+
+// These are alike, so that a careless comparison would mix them up.
+const similar_names: List<Text> = ["q", "Q", "q1", "q10", "1q", "é"]
+
+type NameIndex = Int where 0 <= it < 6
+type Tenths = Int where 1 <= it <= 8
+type Requests = List<(NameIndex, Tenths)> where it.size <= 10
+
+test "the commands agree with a plain model" (requests: Requests) with scenarios {
+  set_time_limit(120s)
+  with_ledger(() => {
+    var model = Model {}
+    for (name, cost) in requests { model.release(similar_names[name], 10 * cost) }
+    model.compare(similar_names)
+  })
+}
+
+test "a long history is charged, listed and repeated in full" with scenarios {
+  set_time_limit(120s)
+  with_ledger(() => {
+    var model = Model {}
+    names = List.filled_by(105, i => "q{105 - i}")
+    for _ in 0..2 {
+      for i, name in names { model.release(name, 1 + i % 2) }
+    }
+
+    expect model.releases.size == 100 and model.spent() == 150
+    model.compare(names)
+  })
+}

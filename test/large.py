@@ -4,6 +4,7 @@
 The tables run from almost no noise to the widest that a plan allows, and from counts of zero to
 the largest that a state may have.
 """
+import csv
 import json
 import os
 import subprocess
@@ -62,3 +63,14 @@ for table in report["tables"]:
 
     # The chance is at least 0.95, and the standard error is 0.0007.
     assert hits / (len(STATES) * len(DISTRICTS)) >= 0.947, (table["name"], hits)
+
+# The CSV has the same figures as the JSON, in the same order.
+expected = [["table", "state", "district", "count", "low", "high"]]
+for table in report["tables"]:
+    for figures in table["states"]:
+        state = figures["state"]
+        for name, figure in [("", state)] + [(each["name"], each) for each in figures["districts"]]:
+            numbers = [str(figure[field]) for field in ("count", "low", "high")]
+            expected.append([table["name"], state["name"], name, *numbers])
+
+assert list(csv.reader(run("show large --csv").decode("utf-8-sig").splitlines())) == expected
