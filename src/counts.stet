@@ -118,15 +118,52 @@ fn take_state(edit rows: Map<Cell, TrueCount>, table_name: Str, state: plan.Stat
 
 // Doesn't depend on the order of the rows or on either file's layout.
 pub fn TrueCounts.fingerprint(self) -> Fingerprint {
+  // It's the hash of the plan and of every count. The limit on the size is SHA-256's own.
+  spec head = json.encode(@plan).bytes
+  spec whole = head + @tables.flat_map(each => bytes_of(each))
+  claim if whole.size < 1 << 60 { result == sha256.sha256_of(whole) }
+
   var hash = sha256.Sha256.new()
   hash.add(json.encode(@plan))
-  for states in @tables {
-    for state in states {
-      for count in state.districts { hash.add(u64(count).be_bytes()) }
+  for at, states in @tables {
+    invariant has_hashed(hash, head + @tables[..at].flat_map(each => bytes_of(each)))
+
+    spec before_table = head + @tables[..at].flat_map(each => bytes_of(each))
+    for i, state in states {
+      invariant has_hashed(hash, before_table + bytes_of(states[..i]))
+
+      spec before_state = before_table + bytes_of(states[..i])
+      for j, count in state.districts {
+        invariant has_hashed(
+          hash,
+          before_state + state.districts[..j].flat_map(each => big_endian_bytes(each, 8)),
+        )
+
+        spec was = hash
+        spec input = before_state + state.districts[..j].flat_map(each => big_endian_bytes(each, 8))
+        hash.add(u64(count).be_bytes())
+        prove u64(count).be_bytes()[..] == big_endian_bytes(count, 8)
+        prove state.districts[..j + 1].flat_map(each => big_endian_bytes(each, 8))
+          == state.districts[..j].flat_map(each => big_endian_bytes(each, 8))
+            + big_endian_bytes(count, 8)
+        prove if input.size + 8 < 1 << 60 {
+          hash.has_input(input + big_endian_bytes(count, 8))
+        } by {
+          hash.add_appends_input(was, input, big_endian_bytes(count, 8))
+        }
+      }
     }
   }
 
   hash.digest()
+}
+
+spec fn bytes_of(states: [StateCounts]) -> [u8] {
+  states.flat_map(state => state.districts.flat_map(each => big_endian_bytes(each, 8)))
+}
+
+spec fn has_hashed(hash: sha256.Sha256, input: [u8]) -> Bool {
+  input.size >= 1 << 60 or hash.has_input(input)
 }
 
 // Returns the noisy states of each table, given each table's scale.
