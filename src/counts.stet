@@ -139,18 +139,8 @@ pub fn TrueCounts.fingerprint(self) -> Fingerprint {
           before_state + state.districts[..j].flat_map(each => big_endian_bytes(each, 8)),
         )
 
-        spec was = hash
-        spec input = before_state + state.districts[..j].flat_map(each => big_endian_bytes(each, 8))
         hash.add(u64(count).be_bytes())
         prove u64(count).be_bytes()[..] == big_endian_bytes(count, 8)
-        prove state.districts[..j + 1].flat_map(each => big_endian_bytes(each, 8))
-          == state.districts[..j].flat_map(each => big_endian_bytes(each, 8))
-            + big_endian_bytes(count, 8)
-        prove if input.size + 8 < 1 << 60 {
-          hash.has_input(input + big_endian_bytes(count, 8))
-        } by {
-          hash.add_appends_input(was, input, big_endian_bytes(count, 8))
-        }
       }
     }
   }
