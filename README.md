@@ -38,25 +38,54 @@ and the districts then get the closest nonnegative whole numbers that add up to 
 400,000 counts takes about 2 seconds and 140 MB.
 
 ## What's proved
+**The budget**
 - A ledger's releases never cost more than its budget. A new release is refused as over budget
-  exactly when it doesn't fit, and its tables' shares add up to its charge.
+  exactly when it doesn't fit. Its tables' shares add up to its charge, and each is within a
+  millionth of what its weight calls for.
 - A repeat gets the recorded release, draws no noise and leaves the ledger as it was. Inputs are
-  compared by their hash, and what goes into that hash is only tested.
-- A report is only made from a ledger that was just saved, or read and synced. Saving a release
-  keeps the budget and every earlier release.
+  compared by their SHA-256 hash, which covers the plan and every count.
+
+**The figures**
+- Each count comes from the parsed row for its own table, state and district.
+- Each count gets a value of its own from the sampler, asked at the scale 2 × `cap` / `epsilon` that
+  its table states. The table's `margin` is three times that scale, to the nearest whole number.
+  Each state of each table is drawn under a label of its own. The proof stops at the sampler's
+  answers, since nothing is proved of the Go code.
+- The figures are worked out from those noisy counts and the margin alone.
 - Every published count is a nonnegative whole number, and a state's districts add up to the state.
   Moving one count between its districts never brings them closer to their noisy counts.
 - A figure's range holds its count, and every true count within the margin of the noisy one.
 
+**What's saved and printed**
+- A save keeps the budget and every earlier release, and adds just the release that was asked for.
+  The bytes that go to the ledger's file are that ledger's, and loading them gives it back. A file
+  whose checksum is wrong is never loaded. The proof stops at the calls that read, write and sync.
+- A report is only made from a ledger that was just saved, or read and synced.
+- `release` prints the release that has the given plan's name and the given inputs' hash, and `show`
+  the one that was named. The JSON has that release's tables as they are on record, and the
+  ledger's balance just after it. For `--csv`, only the choice of release is proved.
+- `budget` prints the ledger's balance, and the cost of every release and table.
+- Nothing else goes to standard output, apart from the help.
+
 The compiler also checks that only src/counts.stet can read the parsed true counts or draw noise, and
 that reconciliation reaches nothing but its arguments.
 
+## What's checked at run time
+- The sampler returns as many values as were asked for, each within ±10^15. One beyond that would
+  stop the program before anything is saved or shown. Its chance is e^-500 at the widest scale.
+- A ledger that's read is within its budget, has no name twice, and has shares and districts that
+  add up.
+
 ## What's only tested
-- The Go sampler's distribution, at six scales, and that the margin covers 95% of it. The size and
-  range of its answers are checked on every call. The privacy guarantee itself is the standard one
-  for this noise, and isn't proved here.
-- That each table's noise is drawn at that table's scale, and that no two draws share their coins.
-- Reading the plan and the counts, and writing the JSON and the CSV.
-- The ledger's file, under damage, failing disks, kills, power cuts and runs at the same time.
+- The Go sampler. Samples at six scales match the distribution. [Chosen coins](test/sampler_test.go)
+  take it 100,000 times around each of its loops, so that a bound on the noise or on its retries
+  would show unless it lay further out still. Those tests need `go` on the PATH.
+- That different labels and random bytes give unrelated noise, and that the margin covers 95% of it.
+  The privacy guarantee itself is the standard one for this noise, and isn't proved here.
+- Parsing the plan and the rows of counts, reading the random bytes, and writing the CSV.
+- That a valid command succeeds, and the messages and exit codes of those that don't. The commands
+  are compared with a plain model, on histories of up to 100 releases.
+- The ledger's file, under damage, failing disks, kills, power cuts and runs at the same time, and
+  that a file from the first version still reads.
 
 [NOTES.md](NOTES.md) has the open questions and the smaller rules.
