@@ -156,6 +156,18 @@ test "a mistake in an input names its file, and costs nothing" with scenarios {
   })
 }
 
+test "the plan or the counts can't stand in for the random bytes" with scenarios {
+  with_ledger(() => {
+    write_file("copy", plan_json)
+    for file in ["q4", "copy", "counts"] {
+      expect run_command(release_of("q4", file))
+        == failure(2, "{file}: these bytes are from the plan or the counts, so they aren't random")
+    }
+
+    expect statement() == unspent
+  })
+}
+
 test "a release whose output was lost is charged, and can be printed again" with scenarios {
   with_ledger(() => {
     process = start_command(release_of("q4"))
