@@ -26,6 +26,13 @@ claim before io.write_stdout(output) {
 
 claim never uses Stdout except [io.write_stdout, cli.read, cli.report]
 
+// A reader has the plan and can guess at the counts, so noise that either one fixed would hide
+// nothing.
+claim before storage.publish(_, _, secret) {
+  (every plan.parse(source) returned _ { not source.contains(secret) })
+    and every counts.parse(source, _) returned _ { not source.bytes.contains(secret) }
+}
+
 // A save keeps the budget and every release of the ledger that it replaces.
 claim before storage.save(folder, now) {
   last storage.load(folder) returned was
