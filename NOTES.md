@@ -30,8 +30,8 @@
   columns in the counts are ignored. Names are compared byte for byte.
 - A repeat has the same plan, with its lists in the same order, and the same counts, in any order.
   Corrected counts need a new name, and are charged again.
-- Only the first 4,096 random bytes are used, and they're refused if they're all the same. Using
-  them again for another release gives independent noise.
+- Only the first 4,096 random bytes are used. They're refused if they're all the same, or are found
+  in the plan or the counts. Using them again for another release gives independent noise.
 - A report's balance is the one just after that release. `budget` has today's.
 - A release stays charged if its output is lost.
 - A ledger's budget can't be changed, and a missing or damaged ledger is never started afresh.

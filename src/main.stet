@@ -134,18 +134,24 @@ spec fn is_release(output: [u8], folder: Path, inputs: Inputs) -> Bool {
 fn publish(folder: Path, inputs: Inputs) -> Text {
   claim if succeeds { is_release(result, folder, inputs) }
 
-  planned = plan.parse(io.read(inputs.plan.path())) catch plan.Problem(problem) {
+  plan_source = io.read(inputs.plan.path())
+  planned = plan.parse(plan_source) catch plan.Problem(problem) {
     fail bad_input(inputs.plan, problem.message)
   }
 
-  true_counts = counts.parse(
-    io.read_text(inputs.counts.path()),
-    planned,
-  ) catch plan.Problem(problem) {
+  counts_source = io.read_text(inputs.counts.path())
+  true_counts = counts.parse(counts_source, planned) catch plan.Problem(problem) {
     fail bad_input(inputs.counts, problem.message)
   }
 
   secret = read_secret(inputs.random)
+  if plan_source.contains(secret) or counts_source.bytes.contains(secret) {
+    fail bad_input(
+      inputs.random,
+      "these bytes are from the plan or the counts, so they aren't random",
+    )
+  }
+
   (book, at) = storage.publish(folder, true_counts, secret) catch plan.Problem(problem) {
     fail bad_input(inputs.plan, problem.message)
   }
