@@ -168,6 +168,15 @@ test "the plan or the counts can't stand in for the random bytes" with scenarios
   })
 }
 
+test "counts that were cut off inside their last number cost nothing" with scenarios {
+  with_ledger(() => {
+    write_file("counts", counts_csv.replace("West,0\n", "West,18"))  // It was to be 18250.
+    expect run_command(release_of("q4"))
+      == failure(2, "counts: the last line may be cut short (if it's whole, add a line break)")
+    expect statement() == unspent
+  })
+}
+
 test "a release whose output was lost is charged, and can be printed again" with scenarios {
   with_ledger(() => {
     process = start_command(release_of("q4"))
