@@ -1,3 +1,4 @@
+import random
 import ./samples { counts_csv, plan_json, secret }
 
 fn read_counts(source: Str, plan_source: Str = plan_json) -> TrueCounts {
@@ -24,6 +25,31 @@ test "a count is a whole number that fits" {
   expect problem_with("9400", "999999999981750") == "nothing"
   expect problem_with("9400", "999999999981751")
     == `the state's total passes 10^15 at "logins" in "South", "Ohio"`
+}
+
+// One of the ways that an export might write the example's counts.
+data Layout { seed: u32, is_quoted: Bool, is_crlf: Bool, has_extra_column: Bool }
+
+// Returns the header and then the rows. The seed shuffles the rows and the columns.
+fn Layout.lines(self, source: Str = counts_csv) -> List<Text> {
+  var rng = random.new(@seed)
+  var rows = source.lines().map(line => "{line},note".split(',').map(cell => "{cell}"))
+  var columns = List.filled_by(if @has_extra_column { 5 } else { 4 }, i => i)
+  rng.shuffle(edit columns)
+  rng.shuffle(edit rows[1..])
+  quote = if @is_quoted { `"` } else { "" }
+  ending = if @is_crlf { "\r\n" } else { "\n" }
+  rows.map(row => columns.map(at => "{quote}{row[at]}{quote}").join(",") + ending)
+}
+
+test "wherever a file is cut, it's refused or has the same counts" (layout: Layout) {
+  source = layout.lines().join("")
+  whole = read_counts(counts_csv)
+  expect read_counts(source) == whole
+  for size in 0..source.size {
+    cut = read_counts(source[..size]) catch Problem(_) { continue }
+    expect cut == whole
+  }
 }
 
 test "a fingerprint follows the plan and the counts, but not their layout" {
