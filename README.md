@@ -16,8 +16,9 @@ state, and charges each release to a privacy budget.
   `epsilon`, its tables, and every state and district, whether or not anyone there used a service.
   A table's `cap` is the most that one person adds to it over all districts, and its `weight`
   (1 by default) sets its share of the cost.
-- **The counts** ([example](example/counts.csv)) have one row for each table and district. **Cap each
-  person's contribution before you add them up,** since the command can't check that.
+- **The counts** ([example](example/counts.csv)) have one row for each table and district. The last
+  row needs a line break too, to show that the file is whole. **Cap each person's contribution before
+  you add them up,** since the command can't check that.
 - **The random bytes** must be secret, because they fix the noise. At least 32 are needed.
 - **The report** ([example](example/report.json)) has the budget's balance and each figure's `count`.
   `low` to `high` holds that figure's true count at least 95 times in 100. A table's `margin` says

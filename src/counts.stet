@@ -82,6 +82,12 @@ spec fn is_part_of(rows: Map<Cell, TrueCount>, all: Map<Cell, TrueCount>) -> Boo
 fn read_rows(source: Str) -> Map<Cell, TrueCount> {
   var counts = Map<Cell, TrueCount>()
   rows = csv.decode<Row>(source, ',') catch e { fail Problem { message: "{e}" } }
+
+  // CSV lets the last line go without an ending, but then 18250 that was cut to 18 would pass.
+  if not source.ends_with("\n") {
+    fail Problem { message: "the last line may be cut short (if it's whole, add a line break)" }
+  }
+
   for row in rows {
     cell: Cell = (row.table, row.state, row.district)
     if counts.has(cell) {

@@ -55,7 +55,7 @@ test "wherever a file is cut, it's refused or has the same counts" (layout: Layo
 test "a fingerprint follows the plan and the counts, but not their layout" {
   fingerprint = read_counts(counts_csv).fingerprint()
   lines = counts_csv.lines()
-  reordered = "{lines[0]}\r\n{lines[1..].reversed().join("\r\n")}"
+  reordered = "{lines[0]}\r\n{lines[1..].reversed().join("\r\n")}\r\n"
   expect read_counts(reordered, plan_json.replace(" ", "")).fingerprint() == fingerprint
   expect read_counts(counts_csv.replace("West,0", "West,1")).fingerprint() != fingerprint
   expect read_counts(counts_csv, plan_json.replace("10", "11")).fingerprint() != fingerprint
@@ -71,7 +71,7 @@ test "a change to any byte of any count changes the fingerprint" {
     for byte in 0..7 {
       var changed = lines.map(line => "{line}")
       changed[at] = "{cell},{count ^ (1 << (8 * byte))}"
-      seen.add(read_counts(changed.join("\n")).fingerprint())
+      seen.add(read_counts(changed.join("\n") + "\n").fingerprint())
     }
   }
 
