@@ -177,6 +177,16 @@ test "counts that were cut off inside their last number cost nothing" with scena
   })
 }
 
+test "a first line that isn't the header is never printed" with scenarios {
+  with_ledger(() => {
+    for source in ["Ohio,North,18250\n", "logins\tOhio\tNorth\t18250\n", secret] {
+      write_file("counts", source)
+      expect run_command(release_of("q4"))
+        == failure(2, "counts: table: there's no column with this name, on line 1")
+    }
+  })
+}
+
 test "a release whose output was lost is charged, and can be printed again" with scenarios {
   with_ledger(() => {
     process = start_command(release_of("q4"))
