@@ -6,8 +6,10 @@ fn read_counts(source: Str, plan_source: Str = plan_json) -> TrueCounts {
 }
 
 // Returns what's wrong with the counts after one edit.
-fn problem_with(before: Str, after: Str) -> Text {
-  _ = read_counts(counts_csv.replace(before, after)) catch e { return e.message }
+fn problem_with(before: Str, after: Str) -> Text { problem_in(counts_csv.replace(before, after)) }
+
+fn problem_in(source: Str) -> Text {
+  _ = read_counts(source) catch e { return e.message }
   "nothing"
 }
 
@@ -31,9 +33,9 @@ test "a count is a whole number that fits" {
 data Layout { seed: u32, is_quoted: Bool, is_crlf: Bool, has_extra_column: Bool }
 
 // Returns the header and then the rows. The seed shuffles the rows and the columns.
-fn Layout.lines(self, source: Str = counts_csv) -> List<Text> {
+fn Layout.lines(self) -> List<Text> {
   var rng = random.new(@seed)
-  var rows = source.lines().map(line => "{line},note".split(',').map(cell => "{cell}"))
+  var rows = counts_csv.lines().map(line => "{line},note".split(',').map(cell => "{cell}"))
   var columns = List.filled_by(if @has_extra_column { 5 } else { 4 }, i => i)
   rng.shuffle(edit columns)
   rng.shuffle(edit rows[1..])
@@ -50,6 +52,23 @@ test "wherever a file is cut, it's refused or has the same counts" (layout: Layo
     cut = read_counts(source[..size]) catch Problem(_) { continue }
     expect cut == whole
   }
+}
+
+test "what's said of a bad file doesn't depend on its counts" (
+  layout: Layout,
+  has_header: Bool,
+  damage: (u16, u8)?,
+) {
+  separator = each(",", ";", "\t")
+  lines = layout.lines()
+  source = lines[if has_header { 0 } else { 1 }..].join("").replace(",", separator)
+  messages = ["1", "2"].map(digit => {
+    var changed = source.bytes.map(byte => if byte.is_digit() { digit[0] } else { byte })
+    if damage is some((position, byte)) { changed[Int(position) % changed.size] = byte }
+    problem_in(changed.utf8_lossy())
+  })
+
+  expect messages[0] == messages[1]
 }
 
 test "a fingerprint follows the plan and the counts, but not their layout" {
