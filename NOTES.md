@@ -28,6 +28,8 @@
   1,000,000 and a state's true total at most 10^15.
 - A missing, repeated or unplanned row of counts is refused, as is an unknown field in a plan. Extra
   columns in the counts are ignored. Names are compared byte for byte.
+- A message quotes nothing from the counts but the table, state and district of a repeated or
+  unplanned row.
 - A repeat has the same plan, with its lists in the same order, and the same counts, in any order.
   Corrected counts need a new name, and are charged again.
 - Only the first 4,096 random bytes are used. They're refused if they're all the same, or are found

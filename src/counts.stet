@@ -81,7 +81,15 @@ spec fn is_part_of(rows: Map<Cell, TrueCount>, all: Map<Cell, TrueCount>) -> Boo
 
 fn read_rows(source: Str) -> Map<Cell, TrueCount> {
   var counts = Map<Cell, TrueCount>()
-  rows = csv.decode<Row>(source, ',') catch e { fail Problem { message: "{e}" } }
+  rows = csv.decode<Row>(source, ',') catch e {
+    fail Problem {
+      message: match e {
+        csv.ParseError(problem) => "{problem}"
+        // The hint quotes the first line, which has a true count if the header is missing.
+        csv.RecordError(problem) => "{csv.RecordError { ..problem, hint: "" }}"
+      },
+    }
+  }
 
   // CSV lets the last line go without an ending, but then 18250 that was cut to 18 would pass.
   if not source.ends_with("\n") {
