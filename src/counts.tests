@@ -44,14 +44,10 @@ fn Layout.lines(self) -> List<Text> {
   rows.map(row => columns.map(at => "{quote}{row[at]}{quote}").join(",") + ending)
 }
 
-test "wherever a file is cut, it's refused or has the same counts" (layout: Layout) {
+test "a whole file is read in any layout, and one that's cut anywhere is refused" (layout: Layout) {
   source = layout.lines().join("")
-  whole = read_counts(counts_csv)
-  expect read_counts(source) == whole
-  for size in 0..source.size {
-    cut = read_counts(source[..size]) catch Problem(_) { continue }
-    expect cut == whole
-  }
+  expect read_counts(source) == read_counts(counts_csv)
+  for size in 0..source.size { expect read_counts(source[..size]) fails Problem { .. } }
 }
 
 test "what's said of a bad file doesn't depend on its counts" (
