@@ -72,6 +72,10 @@ pub fn Ledger.publish(edit self, counts: TrueCounts, secret: [u8]) -> Size {
     (fails Refusal) == (cost_of(had) + counts.plan.epsilon.units > @budget.units)
   }
 
+  claim if is_new and fails Refusal(refusal) {
+    refusal == :over_budget(counts.plan.epsilon, Epsilon.units(@budget.units - cost_of(had)))
+  }
+
   claim if is_new and succeeds {
     cost_of(@releases) == cost_of(had) + counts.plan.epsilon.units
   }
