@@ -20,23 +20,27 @@ state, and charges each release to a privacy budget.
   row needs a line break too, to show that the file is whole. **Cap each person's contribution before
   you add them up,** since the command can't check that.
 - **The random bytes** must be secret, because they fix the noise. At least 32 are needed.
+  Whoever has them can work out true counts from the report, so /dev/urandom is the safest source.
 - **The report** ([example](example/report.json)) has the budget's balance and each figure's `count`.
   `low` to `high` holds that figure's true count at least 95 times in 100. A table's `margin` says
-  the same of its noise before reconciliation. `show` prints a report again, and `budget` prints
-  what every release and table cost. All of this output may be published.
+  the same of its noise before reconciliation, so it isn't the error of a `count`. `show` prints a
+  report again, and `budget` prints what every release and table cost. All of this output may be
+  published. Error messages are private, since they can name a row of the counts.
 - **The ledger** is private, since it holds a hash of each release's true counts. Keep one for all
-  releases about the same people. Deleting it or restoring an old copy forgets what was spent.
+  releases about the same people. Deleting it or restoring an old copy forgets what was spent, and
+  a copy that's in use has a budget of its own.
 
-Running a release again prints the same report and costs nothing, whatever the random bytes. The exit
-code is 1 if a release is over budget or its name was used for other inputs, 2 for a bad option or
-file, and 3 if the output was lost.
+Running a release again prints the same report and costs nothing. It still asks for random bytes, but
+they needn't be the same ones. The exit code is 1 if a release is over budget or its name was used
+for other inputs, 2 for a bad option or file, and 3 if the output was lost.
 
 ## How it works
 A person is counted in a table's districts and again in its states, so every count gets discrete
 Laplace noise of scale 2 × cap / share. [Go code](src/noise.go) samples it with the integers and
 rationals of math/big. A state's figure blends its own noisy count with the sum of its districts',
 and the districts then get the closest nonnegative whole numbers that add up to it. A release of
-400,000 counts takes about 2 seconds and 140 MB.
+400,000 counts takes about 2 seconds and 140 MB. Every command reads the whole ledger, so each earlier
+release of that size adds about 40 MB.
 
 ## What's proved
 **The budget**
@@ -52,10 +56,13 @@ and the districts then get the closest nonnegative whole numbers that add up to 
   its table states. The table's `margin` is three times that scale, to the nearest whole number.
   Each state of each table is drawn under a label of its own. The proof stops at the sampler's
   answers, since nothing is proved of the Go code.
+- Random bytes that are found in the plan or the counts are never used. Nothing can show that any
+  others are secret.
 - The figures are worked out from those noisy counts and the margin alone.
 - Every published count is a nonnegative whole number, and a state's districts add up to the state.
   Moving one count between its districts never brings them closer to their noisy counts.
-- A figure's range holds its count, and every true count within the margin of the noisy one.
+- A figure's range holds its count, and every true count within the margin of the noisy one. That
+  it's no wider is only tested.
 
 **What's saved and printed**
 - A save keeps the budget and every earlier release, and adds just the release that was asked for.
@@ -84,6 +91,7 @@ that reconciliation reaches nothing but its arguments.
 - That different labels and random bytes give unrelated noise, and that the margin covers 95% of it.
   The privacy guarantee itself is the standard one for this noise, and isn't proved here.
 - Parsing the plan and the rows of counts, reading the random bytes, and writing the CSV.
+- That counts which are cut short are refused, and that error messages leave out the true counts.
 - That a valid command succeeds, and the messages and exit codes of those that don't. The commands
   are compared with a plain model, on histories of up to 100 releases.
 - The ledger's file, under damage, failing disks, kills, power cuts and runs at the same time, and
