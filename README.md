@@ -39,8 +39,8 @@ A person is counted in a table's districts and again in its states, so every cou
 Laplace noise of scale 2 × cap / share. [Go code](src/noise.go) samples it with the integers and
 rationals of math/big. A state's figure blends its own noisy count with the sum of its districts',
 and the districts then get the closest nonnegative whole numbers that add up to it. A release of
-400,000 counts takes about 2 seconds and 140 MB. Every command reads the whole ledger, so each earlier
-release of that size adds about 40 MB.
+400,000 counts takes about 2 seconds and 140 MB. Every command reads the whole ledger, so each
+earlier release of that size adds about 40 MB.
 
 ## What's proved
 **The budget**
