@@ -1,30 +1,8 @@
 # Notes
 ## Open questions
-- **Who enforces the cap?** The input is counts, so the command can't see what one person
-  contributed. It trusts that each person adds at most `cap` to a table, over all of its districts
-  together. If the counts weren't capped that way, the privacy promise doesn't hold.
-- **Which kind of privacy?** The spec says only "a privacy budget". It's taken as the epsilon of
-  pure differential privacy, for adding or removing one person. Spending adds up over all tables and
-  releases, as if the same people were in each, and the budget is never renewed.
-- **Are the random bytes the coins, or a key for them?** They're a key, which is stretched by
-  HMAC-SHA-256 and AES. An exact sampler has no limit on the coins that it needs, and a file of coins
-  that was used twice would let a reader subtract the noise away. So sampling is exact given its
-  coins, and the coins are as good as those two functions.
-- **Should the machine's own randomness be mixed into that key?** It isn't, so a release can be made
-  again from its inputs. But bytes that others have, such as last quarter's report or a ledger that
-  was just started, pass as random, and the figures then hide nothing. Mixing would end that risk.
-- **What guards the ledger against being put back?** Nothing does. After a backup is restored, a
-  release that it lacks is made again with new noise if the random bytes differ, and is charged only
-  once. Catching that needs a record kept somewhere else.
-- **Is the pull on a sparse state's busy districts acceptable?** Districts near zero gain on average,
-  and the busy ones pay. With a cap of 10 and an epsilon of 1, a district of 900 among 99 empty ones
-  is published as about 840, and among 1,999 as about 800, though the margin is 60. The ranges still
-  hold. Zeroing small noisy counts first would lessen this, and would hide small true counts.
-- **May the counts end without a line break?** They may not, since a cut in the last number would be
-  published and charged. CSV allows it, though, so some whole exports need a line break added.
-- **Is the CSV for spreadsheets or for programs?** A district named 007 or 3-4 is written as it is,
-  which suits programs, but a spreadsheet may open it as 7 or as a date. A ' before such names would
-  prevent that, and programs would then have to remove it.
+- **Is a line of only commas a row of the records?** It's taken as none. A spreadsheet saves a blank
+  line that way, and the counts skip it too. So it isn't refused for its blank person, and `--rows`
+  doesn't count it.
 
 ## Rules that must always hold
 1. Our releases never add up to more than the budget, and one that fits is never refused for cost.
@@ -34,10 +12,18 @@
    call for, and the shares add up to what we're charged.
 5. Published counts are whole numbers, never negative, and a state's districts add up to the state.
 6. True counts reach the figures only with noise added. Reconciliation never sees them, and neither
-   the plan nor the counts may be the noise's key.
+   the plan, the counts nor any file of records may be the noise's key.
 7. A figure's range holds the true count at least 95 times in 100.
+8. Adding or removing one person's rows changes a table's counts before noise by at most its cap in
+   all, and never changes what's kept for anyone else.
+9. Records reach the output and the ledger only as their capped counts would. No identifier is
+   printed or saved.
+10. Every rule for a release from counts holds for one from records, whose true counts are the capped
+    ones.
 
 ## Other rules
+- Epsilon is that of pure differential privacy, for adding or removing one person. It adds up over
+  all tables and releases, and the budget is never renewed.
 - An epsilon has at most six decimal places, and is never rounded on the way in. Shares are whole
   millionths, by largest remainder, and a plan that leaves a table none is refused.
 - So that figures stay exact in 64 bits and in other people's JSON readers, a cap is at most
@@ -46,15 +32,30 @@
   columns in the counts are ignored, but no two columns may share a name. Names are compared byte
   for byte.
 - A message quotes nothing from the counts but the table, state and district of a repeated or
-  unplanned row.
+  unplanned row. None quotes the records, or says how many rows or people they have.
+- Records are read like the counts, and a row has 0 to 1,000,000,000 uses. Rows for the same person,
+  table, state and district add up, in any order and over all files. A district with no rows counts 0.
+- A person who is over a table's cap keeps exactly the cap. Each district gets cap × its uses ÷ their
+  total, rounded down, and what's left goes one each to the largest remainders. Equal remainders go
+  to the lowest SHA-256 hash of the person, state and district joined by line feeds, and then by the
+  plan's order.
+- Records are refused for a row with a blank person, a bad count, an unplanned state or district or a
+  name that no table takes, for a table that gets no rows, for two files with the same bytes unless
+  they have no rows, and for a total of rows other than `--rows`.
+- A row of records counts once toward `--rows`, however many tables take it. Blank lines don't count.
+- A table's `from` names rows and never another table, so it isn't followed further. It's ignored
+  with `--counts`. Writing it makes a different plan, even if it's the table's own name.
 - A repeat has the same plan, with its lists in the same order, and the same counts, in any order.
-  Corrected counts need a new name, and are charged again.
-- Only the first 4,096 random bytes are used. They're refused if they're all the same, or are found
-  in the plan or the counts. Using them again for another release gives independent noise.
+  They may be given as counts or as any records that cap to them. Corrected counts need a new name,
+  and are charged again.
+- The random bytes alone are the noise's key, which is stretched by HMAC-SHA-256 and AES. Only the
+  first 4,096 are used. They're refused if they're all the same, or are found in the plan, the counts
+  or the records. Using them again for another release gives independent noise.
 - A report's balance is the one just after that release. `budget` has today's.
 - A release stays charged if its output is lost.
 - A ledger's budget can't be changed, and a missing or damaged ledger is never started afresh.
 - There's no national figure. Adding up the states gives one at no cost.
 - A range is built around the noisy count, so it isn't always centered on the published one.
 - In the CSV, a state's own row has an empty district. The file starts with a byte-order mark, and a
-  name that a spreadsheet would run as a formula gets a ' before it.
+  name that a spreadsheet would run as a formula gets a ' before it. Other names, such as 007, are
+  written as they are.
