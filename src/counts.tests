@@ -22,6 +22,11 @@ test "the rows have to match the plan" {
     == `the plan doesn't have "forms" in "West", "Iowa"`
 }
 
+test "counts go by a table's own name, whatever rows it's from" {
+  shared = plan_json.replace(`"cap": 2`, `"cap": 2, "from": "logins"`)
+  expect read_counts(counts_csv, shared).tables == read_counts(counts_csv).tables
+}
+
 test "a count is a whole number that fits" {
   expect problem_with("9400", each("-1", "1.5", "", "x", "1000000000000001")).contains("line 3")
   expect problem_with("9400", "999999999981750") == "nothing"
@@ -105,6 +110,8 @@ test "a change to any field of the plan changes the fingerprint" {
     (`"epsilon": 1`, `"epsilon": 1.000001`),
     (`"cap": 2`, `"cap": 3`),
     (`"weight": 3`, `"weight": 4`),
+    (`"cap": 2`, `"cap": 2, "from": "logins"`),
+    (`"cap": 2`, `"cap": 2, "from": "forms"`),
     ("forms", "claims"),
     ("Utah", "Iowa"),
     ("West", "Far West"),

@@ -10,7 +10,7 @@ pub type Cost = Epsilon where it > 0, "must be above 0"
 pub type Cap = Int where 1 <= it <= 1_000_000
 pub type Weight = Int where it >= 1
 
-pub data Table { name: Name, cap: Cap, weight: Weight = 1 }
+pub data Table { name: Name, cap: Cap, weight: Weight = 1, from: Name? = none }
 pub data State { name: Name, districts: Districts }
 pub data Plan { name: Name, epsilon: Cost, tables: Tables, states: States }
 
@@ -21,6 +21,9 @@ pub type States = List<State> where it.size > 0, "can't be empty"
 pub Plan is Json
 
 pub data Problem { message: Text }
+
+// The table takes the records that have this name in their table column.
+pub fn Table.source(self) -> Str { @from else @name }
 
 pub fn parse(source: [u8]) -> Plan {
   plan = json.decode_strict<Plan>(source) catch e { fail Problem { message: "{e}" } }

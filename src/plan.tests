@@ -38,6 +38,13 @@ test "other mistakes are refused with their place" {
   expect problem_with(`"q4"`, `" "`) == `"name": can't be blank`
 }
 
+test "a table takes the rows of its own name, unless it's from another" {
+  expect parse(source).tables.map(each => "{each.source()}") == ["logins", "forms"]
+  shared = parse(source.replace(`"cap": 1}`, `"cap": 1, "from": "visits"}`))
+  expect shared.tables.map(each => "{each.source()}") == ["logins", "visits"]
+  expect problem_with(`"weight": 2`, `"from": " "`) == `"tables[0].from": can't be blank`
+}
+
 test "each share is within a millionth of its weight's" (epsilon: Cost, tables: Tables) {
   plan = Plan { ..parse(source), epsilon, tables }
   whole = tables.sum(each => i128(each.weight))
