@@ -1,7 +1,9 @@
-// The only module that sees true counts. They leave it with noise added, or as a fingerprint.
+// The only module that can read a release's true counts. They leave it with noise added, or as a
+// fingerprint.
 import csv
 import json
 import sha256
+import ./capping { Uses }
 import ./noise { Noise, Sampler, Scale }
 import ./plan { Plan, Problem }
 import ./reconcile { Measurement, NoisyState }
@@ -79,6 +81,9 @@ spec fn is_part_of(rows: Map<Cell, TrueCount>, all: Map<Cell, TrueCount>) -> Boo
   }
 }
 
+// CSV lets the last line go without an ending, but then 18250 that was cut to 18 would pass.
+pub const cut_short_message = "the last line may be cut short (if it's whole, add a line break)"
+
 fn read_rows(source: Str) -> Map<Cell, TrueCount> {
   var counts = Map<Cell, TrueCount>()
   rows = csv.decode<Row>(source, ',') catch e {
@@ -91,10 +96,7 @@ fn read_rows(source: Str) -> Map<Cell, TrueCount> {
     }
   }
 
-  // CSV lets the last line go without an ending, but then 18250 that was cut to 18 would pass.
-  if not source.ends_with("\n") {
-    fail Problem { message: "the last line may be cut short (if it's whole, add a line break)" }
-  }
+  if not source.ends_with("\n") { fail Problem { message: cut_short_message } }
 
   for row in rows {
     cell: Cell = (row.table, row.state, row.district)
@@ -128,6 +130,29 @@ fn take_state(edit rows: Map<Cell, TrueCount>, table_name: Str, state: plan.Stat
   }
 
   StateCounts { total, districts }
+}
+
+// Takes counts that the program added up itself. Each table has one for every district of the plan,
+// in the plan's order.
+pub fn from_lists(tables: [List<Uses>], plan: Plan) -> TrueCounts {
+  require tables.size == plan.tables.size
+
+  TrueCounts { plan, tables: tables.map(counts => split_by_state(counts, plan.states)) }
+}
+
+fn split_by_state(counts: [Uses], states: [plan.State]) -> List<StateCounts> {
+  require counts.size == states.sum(state => state.districts.size)
+
+  var split = List<StateCounts>(), start = 0
+  for state in states {
+    districts = counts[start..start + state.districts.size]
+    total = TrueCount.of(districts.sum())
+      else fail Problem { message: "a total for {json.quote(state.name)} passes 10^15" }
+    split.push(StateCounts { total, districts: districts.map(count => TrueCount(count)) })
+    start += districts.size
+  }
+
+  split
 }
 
 // Doesn't depend on the order of the rows or on either file's layout.
