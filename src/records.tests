@@ -1,3 +1,6 @@
+import random
+import sha256
+
 const plan_json = """
   \{"name": "q1", "epsilon": 1,
    "tables": [\{"name": "logins", "cap": 4}, \{"name": "people", "cap": 1, "from": "logins"},
@@ -89,4 +92,102 @@ test "a file that's cut inside a line is refused, without saying how long it is"
     expect problem_in([zeros, source[..size]])
       == "file2: the last line may be cut short (if it's whole, add a line break)"
   }
+}
+
+// A generated row. There are few of each thing, so that rows often meet and remainders often tie.
+data Visit {
+  person: Int where 0 <= it < 3,
+  is_form: Bool,
+  place: Int where 0 <= it < 4,
+  size: Amount,
+}
+
+table Amount | count: Int {
+  zero       | 0
+  one        | 1
+  two        | 2
+  five       | 5
+  most       | 1_000_000_000
+}
+
+const regions: List<Text> = ["Ohio,North", "Ohio,South", "Ohio,Lake", "Utah,North"]
+
+fn Visit.line(self) -> Text {
+  "p{@person},{if @is_form { "sent" } else { "logins" }},{regions[@place]},{@size.count}\n"
+}
+
+// The ticket's rule, written plainly. It returns one table's counts.
+fn model(visits: [Visit], is_form: Bool, cap: Int) -> List<Uses> {
+  var totals = List.filled(4, Uses(0))
+  for person in 0..3 {
+    own = visits.filter(visit => visit.person == person and visit.is_form == is_form)
+    used = List.filled_by(4, place => own.filter(it => it.place == place).sum(it => it.size.count))
+    total = used.sum()
+    var kept = used.map(count => if total <= cap { count } else { cap * count / total })
+    var waiting: List<Int> = [0, 1, 2, 3]
+    while kept.sum() < min(cap, total) {
+      next = waiting.min_by(
+        place => (
+          -(cap * used[place] % total),
+          sha256.sha256("p{person}\n{regions[place].replace(",", "\n")}"),
+        )
+      ) else panic("less is left than there are districts")
+      kept[next] += 1
+      waiting = waiting.filter(place => place != next)
+    }
+
+    for place in 0..4 { totals[place] += kept[place] }
+  }
+
+  totals
+}
+
+test "the counts agree with a plain model, in any order of rows and files" (
+  visits: List<Visit>,
+  seed: u32,
+) {
+  var rng = random.new(seed), lines = visits.map(visit => visit.line())
+  rng.shuffle(edit lines)
+
+  // Blank lines keep any two files from being the same.
+  var files = List.filled_by(3, i => header + "\n".repeat(i))
+  for line in lines { files[rng.below(3)].add(line) }
+  files.push(zeros)
+  rng.shuffle(edit files)
+
+  expect read(files)
+    == counts_of(model(visits, false, 4), model(visits, false, 1), model(visits, true, 7))
+}
+
+// Returns what the program counts for the logins, under any cap.
+fn capped_logins(visits: [Visit], cap: Cap) -> List<Uses> {
+  planned = plan.parse(plan_json)
+  export = Export { name: "file", source: zeros + visits.map(visit => visit.line()).join("") }
+  records = read_all([export], planned, districts_of(planned))
+  capped_counts(records.by_source["logins"], cap, districts_of(planned))
+}
+
+test "one person adds at most the cap, and the same whoever else is there" (
+  visits: List<Visit>,
+  cap: Cap,
+) {
+  alone = capped_logins(visits.filter(visit => visit.person == 0), cap)
+  others = capped_logins(visits.filter(visit => visit.person != 0), cap)
+  expect alone.sum() <= cap
+  expect capped_logins(visits, cap) == List.filled_by(4, i => Uses(alone[i] + others[i]))
+}
+
+test "what's said of a damaged file doesn't depend on its people or counts" (
+  has_header: Bool,
+  position: u16,
+  byte: u8,
+) {
+  messages = ["11", "22"].map(mark => {
+    rows = "p{mark},logins,Ohio,North,{mark}\np{mark},sent,Utah,North,{mark}\n"
+    var source = ((if has_header { header } else { "" }) + rows).into_bytes()
+    source[Int(position) % source.size] = byte
+    problem_in([source.utf8_lossy()])
+  })
+
+  expect messages[0] == messages[1]
 }
