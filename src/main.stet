@@ -7,6 +7,7 @@ import system
 import ./counts { TrueCounts }
 import ./ledger
 import ./plan { Cost }
+import ./records { Export }
 import ./report
 import ./storage
 
@@ -26,11 +27,14 @@ claim before io.write_stdout(output) {
 
 claim never uses Stdout except [io.write_stdout, cli.read, cli.report]
 
-// A reader has the plan and can guess at the counts, so noise that either one fixed would hide
-// nothing.
+// A reader has the plan and can guess at the counts or the records, so noise that any of them fixed
+// would hide nothing.
 claim before storage.publish(_, _, secret) {
   (every plan.parse(source) returned _ { not source.contains(secret) })
-    and every counts.parse(source, _) returned _ { not source.bytes.contains(secret) }
+    and (every counts.parse(source, _) returned _ { not source.bytes.contains(secret) })
+    and every records.parse(exports, _) returned _ {
+      every export in exports { not export.source.bytes.contains(secret) }
+    }
 }
 
 // A save keeps the budget and every release of the ledger that it replaces.
@@ -67,10 +71,11 @@ data Init {
 }
 
 data Inputs {
-  plan: cli.File,    // the release's name, epsilon, tables and regions, in JSON
-  counts: cli.File,  // the true counts, in CSV: table,state,district,count
-  random: cli.File,  // at least 32 secret random bytes
-}
+  plan: cli.File,           // the release's name, epsilon, tables and regions, in JSON
+  counts: cli.File?,        // the true counts, already capped, in CSV: table,state,district,count
+  records: List<cli.File>,  // or each person's uses, in CSV: person,table,state,district,count
+  random: cli.File,         // at least 32 secret random bytes
+} where (counts is none) != records.is_empty(), "give either --counts or --records, and not both"
 
 data Show {
   csv: Bool,  // print just the figures, as CSV for a spreadsheet
@@ -82,7 +87,10 @@ Init is cli.Cli { budget as "--budget EPSILON" }
 Show is cli.Cli
 
 Inputs is cli.Cli {
-  plan as "--plan FILE", counts as "--counts FILE", random as "--random FILE"
+  plan as "--plan FILE",
+  counts as "--counts FILE",
+  records as "--records FILE",
+  random as "--random FILE"
 }
 
 const min_random_bytes = 32
@@ -91,6 +99,9 @@ const min_random_bytes = 32
 const max_random_bytes = 4096
 
 data BadInput { file: Text, message: Text }
+
+// The message names a file itself, if one is at fault.
+data BadRecords { message: Text }
 
 fn bad_input(file: cli.File, message: Str) -> BadInput {
   BadInput { file: "{file.path().display()}", message }
@@ -108,15 +119,33 @@ fn read_secret(file: cli.File) -> List<u8> {
   secret
 }
 
-// The counts were parsed from the two files that the command line names.
+fn read_export(file: cli.File) -> Export {
+  Export { name: "{file.path().display()}", source: io.read_text(file.path()) }
+}
+
+// The counts were parsed from the files that the command line names.
 spec fn is_read_from(true_counts: TrueCounts, inputs: Inputs) -> Bool {
   has_plan = any io.read(path, _) returned source {
     path == inputs.plan.path() and plan.parse(source) returned true_counts.plan
   }
 
-  has_plan and any io.read_text(path, _) returned source {
-    path == inputs.counts.path() and counts.parse(source, true_counts.plan) returned true_counts
-  }
+  has_plan
+    and if inputs.counts is some(file) {
+      any io.read_text(path, _) returned source {
+        path == file.path() and counts.parse(source, true_counts.plan) returned true_counts
+      }
+    } else {
+      any records.parse(exports, planned) returned parsed {
+        planned == true_counts.plan
+          and parsed == true_counts
+          and exports.size == inputs.records.size
+          and every i, file in inputs.records {
+            any io.read_text(path, _) returned source {
+              path == file.path() and source == exports[i].source
+            }
+          }
+      }
+    }
 }
 
 // The output reports a release on record that has this plan's name and these counts' fingerprint.
@@ -139,16 +168,24 @@ fn publish(folder: Path, inputs: Inputs) -> Text {
     fail bad_input(inputs.plan, problem.message)
   }
 
-  counts_source = io.read_text(inputs.counts.path())
-  true_counts = counts.parse(counts_source, planned) catch plan.Problem(problem) {
-    fail bad_input(inputs.counts, problem.message)
+  files = if inputs.counts is some(file) { [file] } else { inputs.records }
+  exports = files.map(file => read_export(file))
+  true_counts = if inputs.counts is some(file) {
+    counts.parse(exports[0].source, planned) catch plan.Problem(problem) {
+      fail bad_input(file, problem.message)
+    }
+  } else {
+    records.parse(exports, planned) catch plan.Problem(problem) {
+      fail BadRecords { message: problem.message }
+    }
   }
 
   secret = read_secret(inputs.random)
-  if plan_source.contains(secret) or counts_source.bytes.contains(secret) {
+  if plan_source.contains(secret) or exports.any(export => export.source.bytes.contains(secret)) {
+    kind = if inputs.counts is none { "records" } else { "counts" }
     fail bad_input(
       inputs.random,
-      "these bytes are from the plan or the counts, so they aren't random",
+      "these bytes are from the plan or the {kind}, so they aren't random",
     )
   }
 
@@ -227,6 +264,7 @@ fn main() -> u8 {
     return match e {
       ledger.Refusal(refusal) => complain(1, "refused: {refusal.message()}")
       BadInput(input) => complain(2, "{input.file}: {input.message}")
+      BadRecords(bad) => complain(2, bad.message)
       NoSuchRelease(missing) => complain(2, "no release is named {json.quote(missing.name)}")
       storage.Problem(problem) => complain(2, "{folder.display()}: {problem.message}")
       io.Error(problem) => complain(2, problem.unquoted())

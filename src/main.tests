@@ -1,7 +1,7 @@
 // These tests run the real main, and the real sampler, on a simulated machine.
 import server/scenarios {
   CommandResult, check_all_or_nothing, check_concurrent, read_file_bytes, run_command, write_file,
-  start_command, power_loss, set_disk_fault,
+  start_command, power_loss, set_disk_fault, read_file,
 }
 import ./samples { counts_csv, plan_json, secret }
 
@@ -376,4 +376,230 @@ test "a long history is charged, listed and repeated in full" with scenarios {
     expect model.releases.size == 100 and model.spent() == 150
     model.compare(names)
   })
+}
+
+fn records_file(rows: Str) -> Text { "person,table,state,district,count\n{rows}\n" }
+
+// A plan for the example's four districts.
+fn plan_of(name: Str, epsilon: Int, tables: Str) -> Text {
+  "\{\"name\": \"{name}\", \"epsilon\": {epsilon}, \"tables\": [{tables}], "
+    + `"states": [{"name": "Ohio", "districts": ["North", "South"]}, `
+    + `{"name": "Utah", "districts": ["East", "West"]}]}`
+}
+
+// Runs a test's commands on a machine with the plan q2, its records in logins.csv and forms.csv,
+// and what they cap to in counts.csv. The ledger has a budget of 5,000.
+fn with_records(scene: fn()) {
+  scenarios.run(main, autostart: false, () => {
+    write_file(
+      "q2",
+      plan_of("q2", 4, `{"name": "logins", "cap": 10, "weight": 3}, {"name": "forms", "cap": 2}`),
+    )
+    write_file("logins.csv", records_file("""
+      ann,logins,Ohio,North,70
+      ann,logins,Utah,East,20
+      bob,logins,Ohio,North,10
+      cy,logins,Ohio,South,11
+      dee,logins,Utah,East,9
+      eve,logins,Ohio,North,25
+      """))
+    write_file("forms.csv", records_file("""
+      ann,forms,Ohio,North,5
+      bob,forms,Ohio,North,1
+      dee,forms,Utah,West,2
+      """))
+    write_file(
+      "counts.csv",
+      """
+        table,state,district,count
+        logins,Ohio,North,28
+        logins,Ohio,South,10
+        logins,Utah,East,11
+        logins,Utah,West,0
+        forms,Ohio,North,3
+        forms,Ohio,South,0
+        forms,Utah,East,0
+        forms,Utah,West,2
+
+        """,
+    )
+    write_file("key", "q7Vw2LxP9mZr4TbN8cYs1KdH6fJg3EuA5oRi0W")
+    write_file("other", "Hn3Xe8Bt1Qy6Ms0Dk5Zc9Gv2Pa7Lw4UfjRoIxT")
+    expect run_command("init --ledger book --budget 5000") == CommandResult {}
+    scene()
+  })
+}
+
+const both_files = "--records logins.csv --records forms.csv"
+
+fn release_from(inputs: Str, plan_file: Str = "q2", random_file: Str = "key") -> Text {
+  "release --ledger book --plan {plan_file} {inputs} --random {random_file}"
+}
+
+// Runs a release, and returns each table's counts, with a state's before its districts'.
+fn published(command: Str) -> List<List<Int>> {
+  json.parse(run_command(command).stdout).at("tables").items().map(each => {
+    var numbers = List<Int>()
+    for figures in each.at("states").items() {
+      numbers.push(figures.at("state").at("count").int())
+      numbers += figures.at("districts").items().map(district => district.at("count").int())
+    }
+
+    numbers
+  })
+}
+
+fn expect_refused(command: Str, message: Str) {
+  saved = read_file_bytes("book/ledger")
+  expect run_command(command) == failure(2, message)
+  expect read_file_bytes("book/ledger") == saved
+}
+
+// An epsilon of 2,000 leaves no noise to speak of, here and in the next test.
+test "monthly files give both logins and people" with scenarios {
+  with_records(() => {
+    write_file(
+      "q1",
+      plan_of(
+        "q1",
+        2000,
+        `{"name": "logins", "cap": 4}, {"name": "people", "cap": 1, "from": "logins"}`,
+      ),
+    )
+    write_file("jan.csv", records_file("""
+      ann,logins,Ohio,North,3
+      ann,logins,Ohio,South,1
+      bob,logins,Ohio,South,4
+      cy,logins,Ohio,South,1
+      cy,logins,Ohio,South,1
+      dee,logins,Utah,West,0
+      """))
+    write_file(
+      "feb.csv",
+      """
+        day,state,district,table,count,person
+        2,Ohio,North,logins,3,ann
+        9,Utah,East,logins,2,ann
+        9,Utah,East,logins,1000000000,Ann
+
+        """,
+    )
+    expect published(release_from("--records jan.csv --records feb.csv", "q1"))
+      == [[9, 3, 6, 5, 5, 0], [3, 1, 2, 1, 1, 0]]
+    expect not run_command("show --ledger book q1").stdout.contains("from")
+  })
+}
+
+test "ties are spread over the districts by their hashes" with scenarios {
+  with_records(() => {
+    write_file(
+      "ties",
+      plan_of(
+        "ties",
+        2000,
+        `{"name": "one", "cap": 1, "from": "visits"}, {"name": "six", "cap": 6, "from": "visits"}`,
+      ),
+    )
+    districts = ["Ohio,North", "Ohio,South", "Utah,East", "Utah,West"]
+    rows = List.filled_by(20, i => "p{i / 4 + 1},visits,{districts[i % 4]},2")
+    write_file("ties.csv", records_file(rows.join("\n")))
+    expect published(release_from("--records ties.csv", "ties"))
+      == [[1, 0, 1, 4, 2, 2], [13, 7, 6, 17, 10, 7]]
+  })
+}
+
+test "records print and save just what their capped counts do, and each repeats the other"
+    with scenarios {
+  with_records(() => {
+    from_counts = release_from("--counts counts.csv")
+    expect run_command("init --ledger twin --budget 5000") == CommandResult {}
+    printed = run_command(from_counts.replace("book", "twin"))
+    expect run_command(release_from(both_files)) == printed
+    expect published(from_counts) == [[39, 26, 13, 5, 5, 0], [2, 2, 0, 2, 1, 1]]
+
+    for inputs in ["--counts counts.csv", both_files, "--records forms.csv --records logins.csv"] {
+      repeat = release_from(inputs, "q2", "other")
+      expect run_command(repeat) == printed
+      expect run_command(repeat.replace("book", "twin")) == printed
+    }
+
+    expect read_file_bytes("book/ledger") == read_file_bytes("twin/ledger")
+  })
+}
+
+test "the ledger refuses records as it would counts" with scenarios {
+  with_records(() => {
+    expect run_command(release_from(both_files)).exit_code == 0
+    saved = read_file_bytes("book/ledger")
+    q2 = read_file("q2") else panic("it was written")
+    write_file("dear", q2.replace("q2", "q3").replace(": 4,", ": 4997,"))
+    write_file("changed", q2.replace(`"cap": 2`, `"cap": 2, "from": "forms"`))
+    write_file("late.csv", records_file("fay,forms,Ohio,North,1"))
+
+    expect run_command(release_from(both_files, "dear"))
+      == failure(1, "refused: the release costs 4997.000000, and only 4996.000000 is left")
+    for command in [
+      release_from(both_files, "changed"),
+      release_from("{both_files} --records late.csv"),
+    ] {
+      expect run_command(command)
+        == failure(1, "refused: a release of that name was made from another plan or other counts")
+    }
+
+    expect read_file_bytes("book/ledger") == saved
+  })
+}
+
+test "a release takes either counts or records" with scenarios {
+  with_records(() => {
+    for inputs in ["--counts counts.csv {both_files}", ""] {
+      ran = run_command(release_from(inputs))
+      expect (ran.exit_code, ran.stdout) == (2, "")
+      expect ran.stderr.contains("give either --counts or --records, and not both")
+    }
+  })
+}
+
+test "a mistake in the records prints nothing and costs nothing" with scenarios {
+  with_records(() => {
+    write_file("stray.csv", records_file("ann,forms,Ohio,North,5\nbob,forms,Ohio,East,1"))
+    write_file("latin.csv", concat([records_file(""), [0xe9], ",forms,Ohio,North,5\n"]))
+    expect_refused(
+      release_from("--records logins.csv --records stray.csv"),
+      "stray.csv: the plan doesn't have this state or district, on line 3",
+    )
+    expect_refused(
+      release_from("--records logins.csv"),
+      `the table "forms" gets no rows (is a file missing?)`,
+    )
+    expect_refused(release_from("{both_files} --records gone"), "gone: no such file or folder")
+    expect_refused(
+      release_from("{both_files} --records latin.csv"),
+      "latin.csv: it isn't UTF-8 text",
+    )
+  })
+}
+
+test "no file of records can stand in for the random bytes" with scenarios {
+  with_records(() => {
+    write_file("quiet.csv", "count,district,state,table,person\n")
+    write_file("part", "bob,forms,Ohio,North,1\ndee,forms,Utah")
+    for file in ["q2", "logins.csv", "forms.csv", "quiet.csv", "part"] {
+      expect_refused(
+        release_from("{both_files} --records quiet.csv", "q2", file),
+        "{file}: these bytes are from the plan or the records, so they aren't random",
+      )
+    }
+  })
+}
+
+test "one release from records and from counts at once is charged once" with scenarios {
+  set_time_limit(120s)
+  with_records(
+    () => check_concurrent(
+      release_from(both_files),
+      release_from("--counts counts.csv", "q2", "other"),
+      reads: ["budget --ledger book"],
+    )
+  )
 }

@@ -6,7 +6,7 @@ import ./capping { District, Place, Uses }
 import ./counts { TrueCounts }
 import ./plan { Cap, Name, Plan, Problem }
 
-// A file of records. Its name is for messages.
+// A file's text, and its name for messages.
 pub data Export { name: Text, source: Text }
 
 type RowCount = Int where 0 <= it <= 1_000_000_000
