@@ -572,6 +572,10 @@ test "a mistake in the records prints nothing and costs nothing" with scenarios 
       release_from("--records logins.csv"),
       `the table "forms" gets no rows (is a file missing?)`,
     )
+    expect_refused(
+      release_from("{both_files} --records logins.csv"),
+      "logins.csv: it has the same bytes as logins.csv",
+    )
     expect_refused(release_from("{both_files} --records gone"), "gone: no such file or folder")
     expect_refused(
       release_from("{both_files} --records latin.csv"),

@@ -18,7 +18,7 @@ Row is csv.Csv
 type People = Map<Text, Map<Place, Uses>>
 
 // `by_source` has an entry for each name that a table takes.
-type Records { places: Map<(Text, Text), Place>, by_source: Map<Text, People> }
+type Records { places: Map<(Text, Text), Place>, by_source: Map<Text, People>, rows: Int = 0 }
 
 // Returns the plan's counts, with each person capped over all of the files together.
 pub fn parse(exports: [Export], plan: Plan) -> TrueCounts {
@@ -59,7 +59,8 @@ fn read_all(exports: [Export], plan: Plan, districts: [District]) -> Records {
 
   for place, district in districts { records.places[(district.state, district.name)] = place }
 
-  for export in exports {
+  for at, export in exports {
+    rows_before = records.rows
     records.read(export.source) catch e {
       fail Problem {
         message: "{export.name}: " + match e {
@@ -69,6 +70,11 @@ fn read_all(exports: [Export], plan: Plan, districts: [District]) -> Records {
           csv.RecordError(problem) => "{csv.RecordError { ..problem, hint: "" }}"
         },
       }
+    }
+
+    if records.rows > rows_before
+        and exports[..at].first_where(other => other.source == export.source) is some(twin) {
+      fail Problem { message: "{export.name}: it has the same bytes as {twin.name}" }
     }
   }
 
@@ -100,4 +106,5 @@ fn Records.add(edit self, take row: Row, line: Size) {
   place = @places.get((row.state, row.district))
     else fail Problem { message: "the plan doesn't have this state or district, on line {line}" }
   people.get_or_insert_by(row.person, () => Map()).get_or_insert(place, 0) += row.count
+  @rows += 1
 }

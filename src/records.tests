@@ -191,3 +191,9 @@ test "what's said of a damaged file doesn't depend on its people or counts" (
 
   expect messages[0] == messages[1]
 }
+
+test "two files can't have the same bytes, unless they have no rows" {
+  expect problem_in([zeros, header, zeros]) == "file3: it has the same bytes as file1"
+  no_rows = header + each("", "\n", ",,,,\n")
+  expect problem_in([no_rows, zeros, no_rows]) == "nothing"
+}
