@@ -32,7 +32,7 @@ claim never uses Stdout except [io.write_stdout, cli.read, cli.report]
 claim before storage.publish(_, _, secret) {
   (every plan.parse(source) returned _ { not source.contains(secret) })
     and (every counts.parse(source, _) returned _ { not source.bytes.contains(secret) })
-    and every records.parse(exports, _) returned _ {
+    and every records.parse(exports, _, _) returned _ {
       every export in exports { not export.source.bytes.contains(secret) }
     }
 }
@@ -74,8 +74,11 @@ data Inputs {
   plan: cli.File,           // the release's name, epsilon, tables and regions, in JSON
   counts: cli.File?,        // the true counts, already capped, in CSV: table,state,district,count
   records: List<cli.File>,  // or each person's uses, in CSV: person,table,state,district,count
+  rows: Size?,              // how many rows the records must have in all, headers apart
   random: cli.File,         // at least 32 secret random bytes
-} where (counts is none) != records.is_empty(), "give either --counts or --records, and not both"
+}
+  where (counts is none) != records.is_empty(), "give either --counts or --records, and not both",
+    rows is none or not records.is_empty(), "--rows needs --records"
 
 data Show {
   csv: Bool,  // print just the figures, as CSV for a spreadsheet
@@ -90,6 +93,7 @@ Inputs is cli.Cli {
   plan as "--plan FILE",
   counts as "--counts FILE",
   records as "--records FILE",
+  rows as "--rows N",
   random as "--random FILE"
 }
 
@@ -135,8 +139,9 @@ spec fn is_read_from(true_counts: TrueCounts, inputs: Inputs) -> Bool {
         path == file.path() and counts.parse(source, true_counts.plan) returned true_counts
       }
     } else {
-      any records.parse(exports, planned) returned parsed {
+      any records.parse(exports, planned, rows) returned parsed {
         planned == true_counts.plan
+          and rows == inputs.rows
           and parsed == true_counts
           and exports.size == inputs.records.size
           and every i, file in inputs.records {
@@ -175,7 +180,7 @@ fn publish(folder: Path, inputs: Inputs) -> Text {
       fail bad_input(file, problem.message)
     }
   } else {
-    records.parse(exports, planned) catch plan.Problem(problem) {
+    records.parse(exports, planned, inputs.rows) catch plan.Problem(problem) {
       fail BadRecords { message: problem.message }
     }
   }

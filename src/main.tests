@@ -584,6 +584,23 @@ test "a mistake in the records prints nothing and costs nothing" with scenarios 
   })
 }
 
+test "--rows has to be the records' total, and doesn't change the release" with scenarios {
+  with_records(() => {
+    for rows in [8, 10] {
+      expect_refused(
+        release_from("{both_files} --rows {rows}"),
+        "the files' total of rows isn't what --rows says",
+      )
+    }
+
+    ran = run_command(release_from("--counts counts.csv --rows 8"))
+    expect (ran.exit_code, ran.stdout) == (2, "") and ran.stderr.contains("--rows needs --records")
+
+    printed = run_command(release_from("{both_files} --rows 9"))
+    expect printed.exit_code == 0 and printed == run_command(release_from(both_files))
+  })
+}
+
 test "no file of records can stand in for the random bytes" with scenarios {
   with_records(() => {
     write_file("quiet.csv", "count,district,state,table,person\n")

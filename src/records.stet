@@ -21,7 +21,7 @@ type People = Map<Text, Map<Place, Uses>>
 type Records { places: Map<(Text, Text), Place>, by_source: Map<Text, People>, rows: Int = 0 }
 
 // Returns the plan's counts, with each person capped over all of the files together.
-pub fn parse(exports: [Export], plan: Plan) -> TrueCounts {
+pub fn parse(exports: [Export], plan: Plan, expected_rows: Size?) -> TrueCounts {
   districts = districts_of(plan)
   records = read_all(exports, plan, districts)
   tables = plan.tables.map(each => {
@@ -34,6 +34,10 @@ pub fn parse(exports: [Export], plan: Plan) -> TrueCounts {
 
     capped_counts(people, each.cap, districts)
   })
+
+  if expected_rows is some(rows) and rows != records.rows {
+    fail Problem { message: "the files' total of rows isn't what --rows says" }
+  }
 
   counts.from_lists(tables, plan)
 }

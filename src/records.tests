@@ -15,15 +15,16 @@ const header = "person,table,state,district,count\n"
 const zeros = header + "zed,logins,Ohio,North,0\nzed,sent,Ohio,North,0\n"
 
 // The files are named file1, file2 and so on.
-fn read(sources: [Text]) -> TrueCounts {
+fn read(sources: [Text], rows: Size? = none) -> TrueCounts {
   parse(
     List.filled_by(sources.size, i => Export { name: "file{i + 1}", source: sources[i] }),
     plan.parse(plan_json),
+    rows,
   )
 }
 
-fn problem_in(sources: [Text]) -> Text {
-  _ = read(sources) catch e { return e.message }
+fn problem_in(sources: [Text], rows: Size? = none) -> Text {
+  _ = read(sources, rows) catch e { return e.message }
   "nothing"
 }
 
@@ -155,7 +156,7 @@ test "the counts agree with a plain model, in any order of rows and files" (
   files.push(zeros)
   rng.shuffle(edit files)
 
-  expect read(files)
+  expect read(files, visits.size + 2)
     == counts_of(model(visits, false, 4), model(visits, false, 1), model(visits, true, 7))
 }
 
@@ -196,4 +197,18 @@ test "two files can't have the same bytes, unless they have no rows" {
   expect problem_in([zeros, header, zeros]) == "file3: it has the same bytes as file1"
   no_rows = header + each("", "\n", ",,,,\n")
   expect problem_in([no_rows, zeros, no_rows]) == "nothing"
+}
+
+test "a total of rows counts each row once, and no header or blank line" {
+  source =
+    "{header}ann,logins,Ohio,North,1\n\n,,,,\nann,logins,Ohio,North,1\n\"a\nb\",sent,Ohio,Lake,0\n"
+  rows = each(0..12)
+  expect problem_in([zeros, header, source], rows)
+    == if rows == 5 { "nothing" } else { "the files' total of rows isn't what --rows says" }
+}
+
+test "with a total of rows, a file that's cut anywhere is refused" {
+  source = zeros + "ann,logins,Ohio,North,30\nbob,sent,Ohio,South,12\n"
+  expect problem_in([source], 4) == "nothing"
+  for size in 0..source.size { expect read([source[..size]], 4) fails Problem { .. } }
 }
