@@ -17,6 +17,17 @@ pub fn keep(
   cap: Cap,
   districts: [District],
 ) -> List<(Place, Uses)> uses nothing {
+  spec total = uses.values().sum()
+  claim result.sum(each => each.1) == min(total, cap)
+  claim if total <= cap { result == uses.map((place, count) => (place, count)) }
+  claim result.size == uses.size and every place, _ in uses { result.any(each => each.0 == place) }
+
+  // Over the cap, each of their districts gets its exact share, rounded down or up.
+  claim every each in result {
+    uses.get(each.0) is some(count)
+      and (total <= cap or (each.1 * total - cap * count).abs() < total)
+  }
+
   all = uses.map((place, count) => (place, count))
   if all.sum(each => each.1) <= cap { return all }
 
@@ -26,6 +37,9 @@ pub fn keep(
     all.map(((place, count)) => (tie_breaker(person, districts[place]), place, count)).sorted()
   shares = decimal.split_by_weights(cap, ranked.map(each => Int(each.2)))
     else panic("the uses are over the cap, so one of them is positive")
+  prove ranked.map(each => Int(each.2)).sum() == total
+  prove every each in ranked { uses.get(each.1) == each.2 }
+  prove every i in 0..shares.size { (shares[i] * total - cap * ranked[i].2).abs() < total }
   List.filled_by(shares.size, i => (ranked[i].1, Uses(shares[i])))
 }
 

@@ -136,15 +136,29 @@ fn take_state(edit rows: Map<Cell, TrueCount>, table_name: Str, state: plan.Stat
 // in the plan's order.
 pub fn from_lists(tables: [List<Uses>], plan: Plan) -> TrueCounts {
   require tables.size == plan.tables.size
+  claim if succeeds {
+    result.plan == plan and every at, counts in tables { result.list_of(at) == counts }
+  }
 
   TrueCounts { plan, tables: tables.map(counts => split_by_state(counts, plan.states)) }
 }
 
+// The counts of the table at `at`, in the plan's order.
+pub spec fn TrueCounts.list_of(self, at: Size) -> [Int] {
+  @tables[at].flat_map(state => state.districts)
+}
+
 fn split_by_state(counts: [Uses], states: [plan.State]) -> List<StateCounts> {
   require counts.size == states.sum(state => state.districts.size)
+  claim if succeeds {
+    result.size == states.size and result.flat_map(state => state.districts) == counts
+  }
 
   var split = List<StateCounts>(), start = 0
-  for state in states {
+  for at, state in states {
+    invariant split.size == at and start == states[..at].sum(each => each.districts.size)
+    invariant split.flat_map(each => each.districts) == counts[..start]
+
     districts = counts[start..start + state.districts.size]
     total = TrueCount.of(districts.sum())
       else fail Problem { message: "a total for {json.quote(state.name)} passes 10^15" }

@@ -123,8 +123,23 @@ fn read_secret(file: cli.File) -> List<u8> {
   secret
 }
 
-fn read_export(file: cli.File) -> Export {
-  Export { name: "{file.path().display()}", source: io.read_text(file.path()) }
+spec fn is_text_of(export: Export, file: cli.File) -> Bool {
+  any io.read_text(path, _) returned source { path == file.path() and source == export.source }
+}
+
+fn read_exports(files: [cli.File]) -> List<Export> {
+  claim if succeeds {
+    result.size == files.size and every i, file in files { is_text_of(result[i], file) }
+  }
+
+  var exports = List<Export>()
+  for at, file in files {
+    invariant exports.size == at and every i in 0..at { is_text_of(exports[i], files[i]) }
+
+    exports.push(Export { name: "{file.path().display()}", source: io.read_text(file.path()) })
+  }
+
+  exports
 }
 
 // The counts were parsed from the files that the command line names.
@@ -144,11 +159,7 @@ spec fn is_read_from(true_counts: TrueCounts, inputs: Inputs) -> Bool {
           and rows == inputs.rows
           and parsed == true_counts
           and exports.size == inputs.records.size
-          and every i, file in inputs.records {
-            any io.read_text(path, _) returned source {
-              path == file.path() and source == exports[i].source
-            }
-          }
+          and every i, file in inputs.records { is_text_of(exports[i], file) }
       }
     }
 }
@@ -174,7 +185,7 @@ fn publish(folder: Path, inputs: Inputs) -> Text {
   }
 
   files = if inputs.counts is some(file) { [file] } else { inputs.records }
-  exports = files.map(file => read_export(file))
+  exports = read_exports(files)
   true_counts = if inputs.counts is some(file) {
     counts.parse(exports[0].source, planned) catch plan.Problem(problem) {
       fail bad_input(file, problem.message)

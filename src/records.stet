@@ -22,6 +22,16 @@ type Records { places: Map<(Text, Text), Place>, by_source: Map<Text, People>, r
 
 // Returns the plan's counts, with each person capped over all of the files together.
 pub fn parse(exports: [Export], plan: Plan, expected_rows: Size?) -> TrueCounts {
+  // Each table has the capped counts of the rows that it takes, under its own cap.
+  claim if succeeds {
+    result.plan == plan
+      and last read_all(exports) returned records
+      and every at, each in plan.tables {
+        records.by_source.get(each.source()) is some(people)
+          and result.list_of(at) == capped_counts(people, each.cap, districts_of(plan))
+      }
+  }
+
   districts = districts_of(plan)
   records = read_all(exports, plan, districts)
   tables = plan.tables.map(each => {
@@ -46,13 +56,74 @@ fn districts_of(plan: Plan) -> List<District> {
   plan.states.flat_map(state => state.districts.map(name => District { state: state.name, name }))
 }
 
+spec fn uses_at(kept: [(Place, Uses)], place: Int) -> Int {
+  kept.sum(each => if each.0 == place { each.1 } else { 0 })
+}
+
+spec fn is_sum_of(totals: [Uses], kept: [List<(Place, Uses)>]) -> Bool {
+  totals.sum() == kept.sum(own => own.sum(each => each.1))
+    and every place, total in totals { total == kept.sum(own => uses_at(own, place)) }
+}
+
 fn capped_counts(people: People, cap: Cap, districts: [District]) -> List<Uses> {
+  claim result.size == districts.size and is_sum_of(result, keep_each(people, cap, districts))
+
+  kept = keep_each(people, cap, districts)
   var totals = List.filled(districts.size, Uses(0))
-  for person, by_place in people {
-    for (place, count) in capping.keep(person, by_place, cap, districts) { totals[place] += count }
+  for at, own in kept {
+    invariant totals.size == districts.size and is_sum_of(totals, kept[..at])
+
+    for i, (place, count) in own {
+      invariant totals.size == districts.size
+      invariant totals.sum()
+        == kept[..at].sum(one => one.sum(each => each.1)) + own[..i].sum(each => each.1)
+      invariant every p, total in totals {
+        total == kept[..at].sum(one => uses_at(one, p)) + uses_at(own[..i], p)
+      }
+
+      totals[place] += count
+    }
   }
 
   totals
+}
+
+fn keep_each(people: People, cap: Cap, districts: [District]) -> List<List<(Place, Uses)>> {
+  claim result.size == people.size and every at, entry in people.entry_list() {
+    result[at] == capping.keep(entry.key, entry.value, cap, districts)
+  }
+
+  people.map((person, by_place) => capping.keep(person, by_place, cap, districts))
+}
+
+// Two sets of records differ by the person at `at`. No district loses by that person, and all
+// together gain at most the cap. What each gains is worked out from that person's uses alone.
+pub proof fn one_more_person(
+  more: People,
+  fewer: People,
+  at: Size,
+  cap: Cap,
+  districts: [District],
+) {
+  require at < more.size and identical(more.entry_list().without(at), fewer.entry_list())
+  require keep_each(more, cap, districts) returns _, keep_each(fewer, cap, districts) returns _
+
+  spec added = more.entry_list()[at]
+  claim if capped_counts(more, cap, districts) returns larger
+      and capped_counts(fewer, cap, districts) returns smaller {
+    larger.sum() - smaller.sum() <= cap and every place in 0..districts.size {
+      gain = larger[place] - smaller[place]
+      gain >= 0 and gain == uses_at(capping.keep(added.key, added.value, cap, districts), place)
+    }
+  }
+
+  spec all = keep_each(more, cap, districts)
+  prove all.without(at) == keep_each(fewer, cap, districts)
+  sum_without(all, at, own => own.sum(each => each.1))
+  prove every place in 0..districts.size {
+    all.without(at).sum(own => uses_at(own, place))
+      == all.sum(own => uses_at(own, place)) - uses_at(all[at], place)
+  }
 }
 
 fn read_all(exports: [Export], plan: Plan, districts: [District]) -> Records {
@@ -104,7 +175,24 @@ fn Records.read(edit self, source: Str) {
   }
 }
 
-fn Records.add(edit self, take row: Row, line: Size) {
+spec fn Records.uses_of(self, key: (Text, Text, Place)) -> Int {
+  (source, person, place) = key
+  people = @by_source.get(source) else return 0
+  by_place = people.get(person) else return 0
+  by_place.get(place) else 0
+}
+
+fn Records.add(edit self, row: Row, line: Size) {
+  // The row adds its count to its own person, name and district, and changes no other.
+  claim if succeeds {
+    every key: (Text, Text, Place) {
+      is_own = key.0 == row.table
+        and key.1 == row.person
+        and @places.get((row.state, row.district)) == key.2
+      @uses_of(key) == (old self).uses_of(key) + if is_own { row.count } else { 0 }
+    }
+  }
+
   edit people = @by_source.get(row.table)
     else fail Problem { message: "no table takes this row, on line {line}" }
   place = @places.get((row.state, row.district))
