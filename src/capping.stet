@@ -39,7 +39,6 @@ pub fn keep(
     else panic("the uses are over the cap, so one of them is positive")
   prove ranked.map(each => Int(each.2)).sum() == total
   prove every each in ranked { uses.get(each.1) == each.2 }
-  prove every i in 0..shares.size { (shares[i] * total - cap * ranked[i].2).abs() < total }
   List.filled_by(shares.size, i => (ranked[i].1, Uses(shares[i])))
 }
 

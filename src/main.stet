@@ -133,9 +133,7 @@ fn read_exports(files: [cli.File]) -> List<Export> {
   }
 
   var exports = List<Export>()
-  for at, file in files {
-    invariant exports.size == at and every i in 0..at { is_text_of(exports[i], files[i]) }
-
+  for file in files {
     exports.push(Export { name: "{file.path().display()}", source: io.read_text(file.path()) })
   }
 

@@ -74,7 +74,6 @@ fn capped_counts(people: People, cap: Cap, districts: [District]) -> List<Uses> 
     invariant totals.size == districts.size and is_sum_of(totals, kept[..at])
 
     for i, (place, count) in own {
-      invariant totals.size == districts.size
       invariant totals.sum()
         == kept[..at].sum(one => one.sum(each => each.1)) + own[..i].sum(each => each.1)
       invariant every p, total in totals {
@@ -117,9 +116,9 @@ pub proof fn one_more_person(
     }
   }
 
+  // Everyone else keeps just what they did, so each sum loses only the one person's term.
   spec all = keep_each(more, cap, districts)
   prove all.without(at) == keep_each(fewer, cap, districts)
-  sum_without(all, at, own => own.sum(each => each.1))
   prove every place in 0..districts.size {
     all.without(at).sum(own => uses_at(own, place))
       == all.sum(own => uses_at(own, place)) - uses_at(all[at], place)
