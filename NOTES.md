@@ -35,7 +35,7 @@
   unplanned row. None quotes the records, or says how many rows or people they have.
 - Records are read like the counts, and a row has 0 to 1,000,000,000 uses. Rows for the same person,
   table, state and district add up, in any order and over all files. A district with no rows counts 0.
-- A person who is over a table's cap keeps exactly the cap. Each district gets cap × its uses ÷ their
+- A person who is over a table's cap keeps exactly the cap. Each district gets cap × its uses ÷
   total, rounded down, and what's left goes one each to the largest remainders. Equal remainders go
   to the lowest SHA-256 hash of the person, state and district joined by line feeds, and then by the
   plan's order.

@@ -1,7 +1,8 @@
 # Private counts
 Publishes how often services are used, by district and state, while limiting what the figures reveal
-about any one person. It adds exactly sampled whole-number noise, makes the districts add up to their
-state, and charges each release to a privacy budget.
+about any one person. It caps each person's records, or takes counts that are capped already. It adds
+exactly sampled whole-number noise, makes the districts add up to their state, and charges each
+release to a privacy budget.
 
 ## Running it
 `stet build` writes tmp/main, which needs the folder tmp/main.foreign beside it. Building needs Go
@@ -18,9 +19,10 @@ state, and charges each release to a privacy budget.
   (1 by default) sets its share of the cost.
 - **The counts** ([example](example/counts.csv)) have one row for each table and district. The last
   row needs a line break too, to show that the file is whole. **Cap each person's contribution before
-  you add them up,** since the command can't check that.
+  you add them up,** since the command can't check that. Or give it the records, as below.
 - **The random bytes** must be secret, because they fix the noise. At least 32 are needed.
   Whoever has them can work out true counts from the report, so /dev/urandom is the safest source.
+  Bytes that others have, such as an old report, pass as random and then hide nothing.
 - **The report** ([example](example/report.json)) has the budget's balance and each figure's `count`.
   `low` to `high` holds that figure's true count at least 95 times in 100. A table's `margin` says
   the same of its noise before reconciliation, so it isn't the error of a `count`. `show` prints a
@@ -28,11 +30,38 @@ state, and charges each release to a privacy budget.
   published. Error messages are private, since they can name a row of the counts.
 - **The ledger** is private, since it holds a hash of each release's true counts. Keep one for all
   releases about the same people. Deleting it or restoring an old copy forgets what was spent, and
-  a copy that's in use has a budget of its own.
+  a copy that's in use has a budget of its own. A release that a restored ledger lacks can be made
+  again with new noise, and both are then public for the cost of one.
 
 Running a release again prints the same report and costs nothing. It still asks for random bytes, but
 they needn't be the same ones. The exit code is 1 if a release is over budget or its name was used
 for other inputs, 2 for a bad option or file, and 3 if the output was lost.
+
+## Releasing from records
+Give `--records` once for each export, in place of `--counts`, and the command applies the caps.
+
+    tmp/main release --ledger data --plan example/usage-plan.json --random /dev/urandom \
+      --records example/october.csv --records example/november.csv --rows 6
+
+- **The records** ([example](example/october.csv)) have the columns person, table, state, district
+  and count. Each file needs its own header, and a line break at its end. Every table needs a row,
+  even if its count is 0.
+- **A table with `"from": "logins"`** ([example](example/usage-plan.json)) takes the rows for logins
+  in place of its own, and applies its own cap. With a cap of 1, it counts people.
+- **The cap** covers a person's uses in all states, districts and files. Someone who is over it keeps
+  exactly the cap, divided among their districts in proportion. The release is the one that
+  `--counts` would give for the capped counts, and either form repeats the other for free.
+- **Ranges are for the capped counts,** and don't allow for the uses that the cap left out.
+- **Someone with two identifiers gets two caps,** and so less privacy. Identifiers are compared byte
+  for byte, so ann and Ann are two people.
+- **Without `--rows`, a file that's cut between lines goes unnoticed,** and is published and charged.
+  Give it the total of rows in all the files, headers apart, as the exporting system reports it.
+- **A file that's given twice is refused,** but only if its bytes are the same. Rows that are in two
+  different exports count twice, up to the cap.
+
+Five million rows from half a million people (230 MB in three files, for three tables) take about 3
+seconds and 490 MB. The files are held in memory. With long identifiers, and every row in a random
+district (330 MB), it's about 7 seconds and 750 MB.
 
 ## How it works
 A person is counted in a table's districts and again in its states, so every count gets discrete
@@ -42,6 +71,10 @@ and the districts then get the closest nonnegative whole numbers that add up to 
 400,000 counts takes about 2 seconds and 140 MB. Every command reads the whole ledger, so each
 earlier release of that size adds about 40 MB.
 
+In a sparse state, districts near zero gain on average, and the busy ones pay for it. With a cap of
+10 and an epsilon of 1, a district of 900 among 99 empty ones is published as about 840, and among
+1,999 as about 800, though the margin is 60. The ranges still hold.
+
 ## What's proved
 **The budget**
 - A ledger's releases never cost more than its budget. A new release is refused as over budget
@@ -50,14 +83,22 @@ earlier release of that size adds about 40 MB.
 - A repeat gets the recorded release, draws no noise and leaves the ledger as it was. Inputs are
   compared by their SHA-256 hash, which covers the plan and every count.
 
+**The cap, in a release from records**
+- A parsed row adds to its own person's uses, and to nobody else's.
+- A person who is within the cap keeps all their uses. Anyone else keeps exactly the cap, and each of
+  their districts gets its exact share, rounded down or up. Which ones round up is only tested.
+- A table's counts before noise are the sum of what each person keeps under that table's cap, which
+  is worked out from that person's uses alone. So one more person lowers no count, and adds at most
+  the cap in all. The proof starts from the uses once they're gathered by person and district.
+
 **The figures**
-- Each count comes from the parsed row for its own table, state and district.
+- With `--counts`, each count comes from the parsed row for its own table, state and district.
 - Each count gets a value of its own from the sampler, asked at the scale 2 × `cap` / `epsilon` that
   its table states. The table's `margin` is three times that scale, to the nearest whole number.
   Each state of each table is drawn under a label of its own. The proof stops at the sampler's
   answers, since nothing is proved of the Go code.
-- Random bytes that are found in the plan or the counts are never used. Nothing can show that any
-  others are secret.
+- Random bytes that are found in the plan, the counts or any file of records are never used.
+  Nothing can show that any others are secret.
 - The figures are worked out from those noisy counts and the margin alone.
 - Every published count is a nonnegative whole number, and a state's districts add up to the state.
   Moving one count between its districts never brings them closer to their noisy counts.
@@ -75,8 +116,9 @@ earlier release of that size adds about 40 MB.
 - `budget` prints the ledger's balance, and the cost of every release and table.
 - Nothing else goes to standard output, apart from the help.
 
-The compiler also checks that only src/counts.stet can read the parsed true counts or draw noise, and
-that reconciliation reaches nothing but its arguments.
+The compiler also checks that only src/counts.stet can read a release's true counts once they're
+gathered, or draw noise, and that reconciliation and the capping of one person reach nothing but
+their arguments. A release is made from the plan and those counts, which have no place for a person.
 
 ## What's checked at run time
 - The sampler returns as many values as were asked for, each within ±10^15. One beyond that would
@@ -92,6 +134,10 @@ that reconciliation reaches nothing but its arguments.
   The privacy guarantee itself is the standard one for this noise, and isn't proved here.
 - Parsing the plan and the rows of counts, reading the random bytes, and writing the CSV.
 - That counts which are cut short are refused, and that error messages leave out the true counts.
+- Parsing the records, and matching each row to its tables and its district. The capped counts are
+  compared with a plain model in any order of rows and files, and with [another](test/quarter.py)
+  on five million rows, where `--counts` has to give the same report and the same ledger.
+- That bad records are refused, and that no message quotes them or says how many there are.
 - That a valid command succeeds, and the messages and exit codes of those that don't. The commands
   are compared with a plain model, on histories of up to 100 releases.
 - The ledger's file, under damage, failing disks, kills, power cuts and runs at the same time, and

@@ -624,3 +624,18 @@ test "one release from records and from counts at once is charged once" with sce
     )
   )
 }
+
+const usage_plan: Str = embed "../example/usage-plan.json"
+const october: Str = embed "../example/october.csv"
+const november: Str = embed "../example/november.csv"
+
+test "the example's records fit the budget that its counts leave" with scenarios {
+  with_ledger(() => {
+    write_file("usage", usage_plan)
+    write_file("october", october)
+    write_file("november", november)
+    expect run_command(release_of("q4")).exit_code == 0
+    inputs = "--records october --records november --rows 6"
+    expect run_command(release_from(inputs, "usage", "random")).exit_code == 0
+  })
+}
