@@ -1,8 +1,11 @@
 # Notes
 ## Open questions
-- **Is a line of only commas a row of the records?** It's taken as none. A spreadsheet saves a blank
-  line that way, and the counts skip it too. So it isn't refused for its blank person, and `--rows`
-  doesn't count it.
+- **May a rounded district be on its farther multiple, so that its state adds up?** It's taken that
+  it may. The ticket for `--round` asks for figures as near as they can be, and doesn't lift rule 5.
+  At `--round 10`, districts of 14 and 13 are shown as 20 and 10, since their state of 27 is 30.
+- **May a rounded range only widen?** It's taken that way, as the ticket doesn't lift rule 7 either.
+  At `--round 1000`, 18,262 to 18,310 is shown as 18,000 to 19,000. The nearest multiples would give
+  18,000 to 18,000, which almost surely misses the true count.
 
 ## Rules that must always hold
 1. Our releases never add up to more than the budget, and one that fits is never refused for cost.
@@ -20,6 +23,11 @@
    printed or saved.
 10. Every rule for a release from counts holds for one from records, whose true counts are the capped
     ones.
+11. Every rounded figure is a multiple of N, and less than N away from the one on record. Rules 5 and
+    7 hold for rounded figures too.
+12. Rounding costs nothing and changes nothing on record. Without `--round`, `show` and a repeat print
+    the figures on record.
+13. The same release and N always give the same figures, in JSON and in CSV.
 
 ## Other rules
 - Epsilon is that of pure differential privacy, for adding or removing one person. It adds up over
@@ -42,7 +50,8 @@
 - Records are refused for a row with a blank person, a bad count, an unplanned state or district or a
   name that no table takes, for a table that gets no rows, for two files with the same bytes unless
   they have no rows, and for a total of rows other than `--rows`.
-- A row of records counts once toward `--rows`, however many tables take it. Blank lines don't count.
+- A row of records counts once toward `--rows`, however many tables take it. Blank lines and lines
+  of only commas are skipped, and don't count.
 - A table's `from` names rows and never another table, so it isn't followed further. It's ignored
   with `--counts`. Writing it makes a different plan, even if it's the table's own name.
 - A repeat has the same plan, with its lists in the same order, and the same counts, in any order.
@@ -59,3 +68,7 @@
 - In the CSV, a state's own row has an empty district. The file starts with a byte-order mark, and a
   name that a spreadsheet would run as a formula gets a ' before it. Other names, such as 007, are
   written as they are.
+- With `--round`, a state's count goes to the nearest multiple, and a half goes up. Its districts are
+  rounded down, and then as many as it takes to add up are rounded up, by largest remainder. Of equal
+  remainders, the first in the plan goes up. So wherever the nearest multiples add up, they're shown.
+- With `--round`, a low is rounded down and a high up.
