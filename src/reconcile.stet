@@ -23,6 +23,12 @@ pub type StateFigures { pub readonly state: Figure, pub readonly districts: List
 pub StateFigures is Bytes
 pub StateFigures is Json
 
+pub fn StateFigures.new(take state: Figure, take districts: List<Figure>) -> StateFigures {
+  proved require districts.sum(district => district.count) == state.count
+
+  StateFigures { state, districts }
+}
+
 // Both levels' noise has to be of the same scale, which `margin` is the margin of.
 pub fn reconcile(measured: NoisyState, margin: Margin) -> StateFigures uses nothing {
   claim covers(result.state, measured.state, margin)
