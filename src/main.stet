@@ -9,14 +9,15 @@ import ./ledger
 import ./plan { Cost }
 import ./records { Export }
 import ./report
+import ./rounding { Step }
 import ./storage
 
 // Figures are only ever shown from a ledger that is on disk.
-claim before report.publication(book, _) {
+claim before report.publication(book, _, _) {
   storage.load returned book or storage.save(_, book) returned _
 }
 
-claim before report.spreadsheet(book, _) { storage.load returned book }
+claim before report.spreadsheet(book, _, _) { storage.load returned book }
 
 // All that's printed, apart from the help, is the answer to the command line.
 claim before io.write_stdout(output) {
@@ -81,13 +82,14 @@ data Inputs {
     rows is none or not records.is_empty(), "--rows needs --records"
 
 data Show {
-  csv: Bool,  // print just the figures, as CSV for a spreadsheet
+  csv: Bool,        // print just the figures, as CSV for a spreadsheet
+  round: Step = 1,  // show every count, low and high as a multiple of N
 }
 
 Options is cli.Cli { ledger as "--ledger FOLDER", command as "COMMAND" }
 Init is cli.Cli { budget as "--budget EPSILON" }
 
-Show is cli.Cli
+Show is cli.Cli { round as "--round N" }
 
 Inputs is cli.Cli {
   plan as "--plan FILE",
@@ -168,7 +170,7 @@ spec fn is_release(output: [u8], folder: Path, inputs: Inputs) -> Bool {
     kept_in == folder
       and is_read_from(true_counts, inputs)
       and read_secret(inputs.random) returned secret
-      and report.is_publication(output, book, at)
+      and report.is_publication(output, book, at, 1)
       and book.releases[at].name == true_counts.plan.name
       and book.releases[at].fingerprint == true_counts.fingerprint()
   }
@@ -207,7 +209,7 @@ fn publish(folder: Path, inputs: Inputs) -> Text {
     fail bad_input(inputs.plan, problem.message)
   }
 
-  report.publication(book, at)
+  report.publication(book, at, 1)
 }
 
 data NoSuchRelease { name: Text }
@@ -218,9 +220,9 @@ spec fn is_shown(output: [u8], folder: Path, name: Str, options: Show) -> Bool {
     kept_in == folder and any at in 0..book.releases.size {
       book.releases[at].name == name
         and if options.csv {
-          output == report.spreadsheet(book, at).bytes
+          output == report.spreadsheet(book, at, options.round).bytes
         } else {
-          report.is_publication(output, book, at)
+          report.is_publication(output, book, at, options.round)
         }
     }
   }
@@ -234,7 +236,11 @@ fn show(folder: Path, name: Str, options: Show) -> Text {
 
   book = storage.read(folder)
   at = book.find(name) else fail NoSuchRelease { name }
-  if options.csv { report.spreadsheet(book, at) } else { report.publication(book, at) }
+  if options.csv {
+    report.spreadsheet(book, at, options.round)
+  } else {
+    report.publication(book, at, options.round)
+  }
 }
 
 spec fn is_answer(output: [u8], folder: Path, command: Command) -> Bool {

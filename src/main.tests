@@ -639,3 +639,142 @@ test "the example's records fit the budget that its counts leave" with scenarios
     expect run_command(release_from(inputs, "usage", "random")).exit_code == 0
   })
 }
+
+// Runs a test's commands on a machine whose ledger has the release spring, and passes its report.
+fn with_spring(scene: fn(Str)) {
+  with_records(() => {
+    write_file("spring", plan_of("spring", 2, `{"name": "visits", "cap": 8}`))
+    write_file(
+      "counts.csv",
+      """
+        table,state,district,count
+        visits,Ohio,North,18285
+        visits,Ohio,South,1161
+        visits,Utah,East,374
+        visits,Utah,West,4
+
+        """,
+    )
+    write_file("key", "8346c223da18065644384b91e70f3c6563b81e7a542caf1b6e149d7319b5eafc")
+    scene(run_command(release_from("--counts counts.csv", "spring")).stdout)
+  })
+}
+
+fn show_spring(options: Str) -> CommandResult { run_command("show --ledger book spring {options}") }
+
+// Each row is the count, low and high of Ohio, North, South, Utah, East and West in turn.
+fn spring_sheet(rows: [Str]) -> CommandResult {
+  regions = ["Ohio,", "Ohio,North", "Ohio,South", "Utah,", "Utah,East", "Utah,West"]
+  lines = List.filled_by(regions.size, i => "visits,{regions[i]},{rows[i]}\n")
+  CommandResult { stdout: "\u{feff}table,state,district,count,low,high\n" + lines.join("") }
+}
+
+test "--round shows the CSV in multiples" with scenarios {
+  with_spring(_ => {
+    expect show_spring("--csv --round 1") == spring_sheet([
+      "19448,19422,19470", "18285,18262,18310", "1163,1141,1189",
+      "381,352,400", "371,352,400", "10,0,40",
+    ])
+    expect show_spring("--round 5 --csv") == spring_sheet([
+      "19450,19420,19470", "18285,18260,18310", "1165,1140,1190",
+      "380,350,400", "370,350,400", "10,0,40",
+    ])
+    expect show_spring("--csv --round 10") == spring_sheet([
+      "19450,19420,19470", "18290,18260,18310", "1160,1140,1190",
+      "380,350,400", "370,350,400", "10,0,40",
+    ])
+  })
+}
+
+test "--round changes the JSON's figures, and nothing else in it" with scenarios {
+  with_spring(printed => {
+    var expected: Text = printed
+    for (recorded, rounded) in [
+      (19448, 19450),
+      (19422, 19420),
+      (18285, 18290),
+      (18262, 18260),
+      (1163, 1160),
+      (1141, 1140),
+      (1189, 1190),
+      (381, 380),
+      (352, 350),
+      (371, 370),
+    ] {
+      expect expected.contains(": {recorded}")
+      expected = expected.replace(": {recorded}", ": {rounded}")
+    }
+
+    expect show_spring("--round 10") == CommandResult { stdout: expected }
+  })
+}
+
+// The nearest multiples of 100 would make Ohio 19,400 of 18,300 and 1,200. Those of 1,000 would
+// give North, whose true count is 18,285, a range of 18,000 to 18,000.
+test "rounded districts add up, and rounded ranges hold the true counts" with scenarios {
+  with_spring(_ => {
+    expect show_spring("--csv --round 100") == spring_sheet([
+      "19400,19400,19500", "18300,18200,18400", "1100,1100,1200",
+      "400,300,400", "400,300,400", "0,0,100",
+    ])
+    expect show_spring("--csv --round 1000") == spring_sheet([
+      "19000,19000,20000", "18000,18000,19000", "1000,1000,2000",
+      "0,0,1000", "0,0,1000", "0,0,1000",
+    ])
+    expect show_spring("--csv --round 1000000") == spring_sheet(["0,0,1000000"; 6])
+  })
+}
+
+test "rounding costs nothing, and leaves show and a repeat as they were" with scenarios {
+  with_spring(printed => {
+    saved = read_file_bytes("book/ledger")
+    rounded = show_spring("--round 100")
+    expect rounded.exit_code == 0 and rounded.stdout != printed
+    expect read_file_bytes("book/ledger") == saved
+    for ran in [
+      show_spring(""),
+      show_spring("--round 1"),
+      run_command(release_from("--counts counts.csv", "spring", "other")),
+    ] {
+      expect ran == CommandResult { stdout: printed }
+    }
+
+    expect run_command(release_from(both_files)).exit_code == 0
+    expect show_spring("--round 100") == rounded
+  })
+}
+
+test "--round is a whole number from 1 to a million, and only for show" with scenarios {
+  with_spring(_ => {
+    var commands: List<Text> = [
+      "init --ledger new --budget 1 --round 10",
+      "budget --ledger book --round 10",
+      release_from("{both_files} --round 10"),
+    ]
+
+    for value in ["0", "-10", "1000001", "2.5", "1e3", "1,000", "ten", "99999999999999999999", ""] {
+      commands.push("show --ledger book spring --round {value}")
+      commands.push("show --ledger book spring --csv --round {value}")
+    }
+
+    saved = read_file_bytes("book/ledger")
+    for command in commands {
+      ran = run_command(command)
+      expect (ran.exit_code, ran.stdout) == (2, "") and ran.stderr.contains("--round")
+    }
+
+    expect read_file_bytes("book/ledger") == saved
+  })
+}
+
+test "a release from records can be rounded, as can one from the first version" with scenarios {
+  with_records(() => {
+    expect run_command(release_from(both_files)).exit_code == 0
+    expect published("show --ledger book q2 --round 2")
+      == [[40, 26, 14, 6, 6, 0], [2, 2, 0, 2, 2, 0]]
+
+    write_file("book/ledger", first_ledger)
+    expect published("show --ledger book 2026-q4 --round 100")
+      == [[27600, 18300, 9300, 3100, 3100, 0], [3100, 2200, 900, 300, 300, 0]]
+  })
+}

@@ -5,6 +5,7 @@ import ./ledger { Ledger }
 import ./noise { Epsilon }
 import ./reconcile { Figure }
 import ./release { Release }
+import ./rounding { Step }
 
 data Balance { total: Epsilon, spent: Epsilon, remaining: Epsilon }
 data TableCharge { name: Text, cap: Int, epsilon: Epsilon }
@@ -28,13 +29,14 @@ pub spec fn is_statement(text: [u8], book: Ledger) -> Bool {
   }
 }
 
-// The text is JSON for the release at `at`, with the balance just after it.
-pub spec fn is_publication(text: [u8], book: Ledger, at: Size) -> Bool {
+// The text is JSON for the release at `at`, rounded, with the balance just after it.
+pub spec fn is_publication(text: [u8], book: Ledger, at: Size, step: Step) -> Bool {
   at < book.releases.size and any shown: Publication {
     json.means(text, shown)
       and shown.name == book.releases[at].name
       and shown.epsilon == book.releases[at].epsilon
-      and shown.tables == book.releases[at].tables
+      and shown.tables == rounding.round_tables(book.releases[at].tables, step)
+      and (step > 1 or shown.tables == book.releases[at].tables)
       and shown.budget.is_after(book.releases[..at + 1], book.budget)
   }
 }
@@ -81,27 +83,34 @@ pub fn statement(book: Ledger) -> Text {
 }
 
 // A release's figures. The balance is the one just after it, so a repeat prints the same bytes.
-pub fn publication(book: Ledger, at: Size) -> Text {
+pub fn publication(book: Ledger, at: Size, step: Step) -> Text {
   require at < book.releases.size
-  claim is_publication(result, book, at)
+  claim is_publication(result, book, at, step)
 
+  recorded = book.releases[at].tables
+  if step == 1 { return publication_with(book, at, recorded) }  // This saves copying them.
+  publication_with(book, at, rounding.round_tables(recorded, step))
+}
+
+fn publication_with(book: Ledger, at: Size, tables: List<release.Table>) -> Text {
   made = book.releases[at]
   shown = Publication {
     name: made.name,
     epsilon: made.epsilon,
     budget: balance(book, at + 1),
-    tables: made.tables,
+    tables,
   }
 
   json.pretty(json.encode(shown)) + "\n"
 }
 
 // A release's figures as CSV. A state's own row has no district.
-pub fn spreadsheet(book: Ledger, at: Size) -> Text {
+pub fn spreadsheet(book: Ledger, at: Size, step: Step) -> Text {
   var out = csv.Writer.for_people(',', line_ending: :lf)
   out.write_row(["table", "state", "district", "count", "low", "high"])
   for each in book.releases[at].tables {
-    for figures in each.states {
+    for recorded in each.states {
+      figures = rounding.round_state(recorded, step)
       out.write_row([each.name, figures.state.name, ""] + numbers(figures.state))
       for district in figures.districts {
         out.write_row([each.name, figures.state.name, district.name] + numbers(district))

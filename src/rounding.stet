@@ -1,11 +1,24 @@
 // Rounds figures for showing. Nothing here is given a true count, so this step costs no privacy.
 import ./reconcile { Count, Figure, StateFigures }
+import ./release { Table }
 
 // Rounded figures are multiples of this.
 pub type Step = Int where 1 <= it <= 1_000_000
 
+pub fn round_tables(tables: [Table], step: Step) -> List<Table> uses nothing {
+  tables.map(each => Table {
+    name: each.name,
+    cap: each.cap,
+    epsilon: each.epsilon,
+    margin: each.margin,
+    states: each.states.map(figures => round_state(figures, step)),
+  })
+}
+
 // The state gets its nearest multiple, and its districts the nearest ones that add up to that.
 pub fn round_state(figures: StateFigures, step: Step) -> StateFigures uses nothing {
+  if step == 1 { return figures }  // This only saves time, when there's no --round.
+
   total = (figures.state.count + step / 2).round_down(step)
   counts = round_parts(figures.districts.map(district => district.count), total, step)
   StateFigures(
