@@ -64,13 +64,44 @@ for table in report["tables"]:
     # The chance is at least 0.95, and the standard error is 0.0007.
     assert hits / (len(STATES) * len(DISTRICTS)) >= 0.947, (table["name"], hits)
 
-# The CSV has the same figures as the JSON, in the same order.
-expected = [["table", "state", "district", "count", "low", "high"]]
-for table in report["tables"]:
-    for figures in table["states"]:
-        state = figures["state"]
-        for name, figure in [("", state)] + [(each["name"], each) for each in figures["districts"]]:
-            numbers = [str(figure[field]) for field in ("count", "low", "high")]
-            expected.append([table["name"], state["name"], name, *numbers])
 
-assert list(csv.reader(run("show large --csv").decode("utf-8-sig").splitlines())) == expected
+def check_csv(report, options=""):
+    """The CSV has the same figures as the JSON, in the same order."""
+    expected = [["table", "state", "district", "count", "low", "high"]]
+    for table in report["tables"]:
+        for figures in table["states"]:
+            state = figures["state"]
+            for name, figure in [("", state)] + [(d["name"], d) for d in figures["districts"]]:
+                numbers = [str(figure[field]) for field in ("count", "low", "high")]
+                expected.append([table["name"], state["name"], name, *numbers])
+
+    lines = run(f"show large --csv {options}").decode("utf-8-sig").splitlines()
+    assert list(csv.reader(lines)) == expected
+
+
+def round_state(figures, step):
+    """Rounds a state's figures in place, by the rules in NOTES.md."""
+    state, districts = figures["state"], figures["districts"]
+    state["count"] = (2 * state["count"] + step) // (2 * step) * step
+    raised = state["count"] // step - sum(district["count"] // step for district in districts)
+    for rank, district in enumerate(sorted(districts, key=lambda d: -(d["count"] % step))):
+        district["count"] = (district["count"] // step + (rank < raised)) * step
+
+    assert sum(district["count"] for district in districts) == state["count"]
+    for figure in [state] + districts:
+        figure["low"] -= figure["low"] % step
+        figure["high"] += -figure["high"] % step
+
+
+check_csv(report)
+
+for step in (7, 100, 1_000_000):
+    rounded = json.loads(printed)
+    for table in rounded["tables"]:
+        for figures in table["states"]:
+            round_state(figures, step)
+
+    assert json.loads(run(f"show large --round {step}")) == rounded, step
+    check_csv(rounded, f"--round {step}")
+
+assert run("show large --round 1") == printed
