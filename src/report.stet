@@ -35,9 +35,12 @@ pub spec fn is_publication(text: [u8], book: Ledger, at: Size, step: Step) -> Bo
     json.means(text, shown)
       and shown.name == book.releases[at].name
       and shown.epsilon == book.releases[at].epsilon
-      and shown.tables == rounding.round_tables(book.releases[at].tables, step)
-      and (step > 1 or shown.tables == book.releases[at].tables)
       and shown.budget.is_after(book.releases[..at + 1], book.budget)
+      and if step == 1 {
+        shown.tables == book.releases[at].tables
+      } else {
+        rounding.are_tables_rounded(shown.tables, book.releases[at].tables, step)
+      }
   }
 }
 
