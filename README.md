@@ -63,6 +63,29 @@ Five million rows from half a million people (230 MB in three files, for three t
 seconds and 490 MB. The files are held in memory. With long identifiers, and every row in a random
 district (330 MB), it's about 7 seconds and 750 MB.
 
+## Showing round numbers
+With `--round N`, from 1 to 1,000,000, `show` prints every count, low and high as a multiple of N
+that's less than N from the figure on record. It's free, changes nothing on record, and works with or
+without `--csv`.
+
+    tmp/main show --ledger data 2026-q4 --csv --round 100
+
+For the [example's report](example/report.json), that begins:
+
+    table,state,district,count,low,high
+    logins,Ohio,,27600,27500,27800
+    logins,Ohio,North,18300,18100,18400
+    logins,Ohio,South,9300,9100,9400
+
+- **Districts still add up to their state.** A state goes to its nearest multiple, and a half goes up.
+  So do its districts, unless they then wouldn't add up, when as few as possible go the other way. At
+  `--round 10`, a state of 27 with districts of 14 and 13 is 30, with 20 and 10. So two districts
+  with the same count can be shown N apart, and a spreadsheet's rounding won't always agree.
+- **Ranges still hold.** A low is rounded down and a high up, so a range is never narrower than on
+  record. The `margin` stays as it is, and doesn't allow for rounding.
+
+Showing 400,000 counts takes about 0.15 seconds, rounded or not.
+
 ## How it works
 A person is counted in a table's districts and again in its states, so every count gets discrete
 Laplace noise of scale 2 × cap / share. [Go code](src/noise.go) samples it with the integers and
@@ -105,20 +128,30 @@ In a sparse state, districts near zero gain on average, and the busy ones pay fo
 - A figure's range holds its count, and every true count within the margin of the noisy one. That
   it's no wider is only tested.
 
+**Round numbers**
+- Every rounded count, low and high is a multiple of N, and less than N from the one on record.
+- A state's count is its nearest multiple, and a half goes up. Its districts add up to it. Moving N
+  between two of them never brings them closer to their counts on record, and where it would do as
+  well, the earlier district has it.
+- A rounded range holds all of the range on record, and holds its rounded count if that one did.
+- The names and their order, the caps, the margins and the epsilons are as on record.
+
 **What's saved and printed**
 - A save keeps the budget and every earlier release, and adds just the release that was asked for.
   The bytes that go to the ledger's file are that ledger's, and loading them gives it back. A file
   whose checksum is wrong is never loaded. The proof stops at the calls that read, write and sync.
 - A report is only made from a ledger that was just saved, or read and synced.
 - `release` prints the release that has the given plan's name and the given inputs' hash, and `show`
-  the one that was named. The JSON has that release's tables as they are on record, and the
-  ledger's balance just after it. For `--csv`, only the choice of release is proved.
+  the one that was named. The JSON has that release's tables as they are on record, or rounded as
+  above for `--round`, and the ledger's balance just after it. For `--csv`, only the choice of
+  release and of N is proved.
 - `budget` prints the ledger's balance, and the cost of every release and table.
 - Nothing else goes to standard output, apart from the help.
 
 The compiler also checks that only src/counts.stet can read a release's true counts once they're
-gathered, or draw noise, and that reconciliation and the capping of one person reach nothing but
-their arguments. A release is made from the plan and those counts, which have no place for a person.
+gathered, or draw noise, and that reconciliation, rounding and the capping of one person reach
+nothing but their arguments. A release is made from the plan and those counts, which have no place
+for a person.
 
 ## What's checked at run time
 - The sampler returns as many values as were asked for, each within ±10^15. One beyond that would
@@ -138,6 +171,9 @@ their arguments. A release is made from the plan and those counts, which have no
   compared with a plain model in any order of rows and files, and with [another](test/quarter.py)
   on five million rows, where `--counts` has to give the same report and the same ledger.
 - That bad records are refused, and that no message quotes them or says how many there are.
+- That the CSV has the same rounded figures as the JSON, that rounding leaves the ledger as it was,
+  and that a bad N is refused. Rounded figures are compared with a plain model, and with
+  [another](test/large.py) on 400,000 counts.
 - That a valid command succeeds, and the messages and exit codes of those that don't. The commands
   are compared with a plain model, on histories of up to 100 releases.
 - The ledger's file, under damage, failing disks, kills, power cuts and runs at the same time, and
