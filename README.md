@@ -99,10 +99,15 @@ In a sparse state, districts near zero gain on average, and the busy ones pay fo
 1,999 as about 800, though the margin is 60. The ranges still hold.
 
 ## What's proved
+The proofs are about one run at a time. That runs take turns with a ledger, so that two can't spend
+the same budget or save over each other, is only tested. Figures are proved as far as the JSON. That
+the CSV has the same ones, rounded or not, is only tested.
+
 **The budget**
 - A ledger's releases never cost more than its budget. A new release is refused as over budget
-  exactly when it doesn't fit. Its tables' shares add up to its charge, and each is within a
-  millionth of what its weight calls for.
+  exactly when it doesn't fit. Its tables' shares add up to its charge.
+- Dividing a cost by the plan's weights gives each table its share to within a millionth. That a
+  release uses those shares is only tested.
 - A repeat gets the recorded release, draws no noise and leaves the ledger as it was. Inputs are
   compared by their SHA-256 hash, which covers the plan and every count.
 
@@ -110,30 +115,29 @@ In a sparse state, districts near zero gain on average, and the busy ones pay fo
 - A parsed row adds to its own person's uses, and to nobody else's.
 - A person who is within the cap keeps all their uses. Anyone else keeps exactly the cap, and each of
   their districts gets its exact share, rounded down or up. Which ones round up is only tested.
-- A table's counts before noise are the sum of what each person keeps under that table's cap, which
-  is worked out from that person's uses alone. So one more person lowers no count, and adds at most
-  the cap in all. The proof starts from the uses once they're gathered by person and district.
+- A table's counts before noise are the sum of what each person keeps, which depends on nobody else's
+  uses. So one more person lowers no count, and adds at most that table's cap in all. Getting from
+  the files to each person's uses is only tested.
 
 **The figures**
 - With `--counts`, each count comes from the parsed row for its own table, state and district.
 - Each count gets a value of its own from the sampler, asked at the scale 2 × `cap` / `epsilon` that
   its table states. The table's `margin` is three times that scale, to the nearest whole number.
-  Each state of each table is drawn under a label of its own. The proof stops at the sampler's
-  answers, since nothing is proved of the Go code.
+  Each state of each table is drawn under a different label, which is there to keep their noise
+  unrelated. Nothing is proved of the sampler itself, which is in Go.
 - Random bytes that are found in the plan, the counts or any file of records are never used.
   Nothing can show that any others are secret.
-- The figures are worked out from those noisy counts and the margin alone.
+- The figures are worked out from the noisy counts and the margin alone.
 - Every published count is a nonnegative whole number, and a state's districts add up to the state.
-  Moving one count between its districts never brings them closer to their noisy counts.
+  Moving 1 from one district to another never brings them closer to their noisy counts.
 - A figure's range holds its count, and every true count within the margin of the noisy one. That
   it's no wider is only tested.
 
 **Round numbers**
 - Every rounded count, low and high is a multiple of N, and less than N from the one on record.
-- A state's count is its nearest multiple, and a half goes up. Its districts add up to it. Moving N
-  between two of them never brings them closer to their counts on record, and where it would do as
-  well, the earlier district has it.
-- A rounded range holds all of the range on record, and holds its rounded count if that one did.
+- A state's count goes to its nearest multiple, and a half goes up. Its districts add up to it, and
+  are as close to their counts on record as that allows. In a tie, the earlier district goes up.
+- A rounded range holds all of the range on record. A count that's in its range stays in it.
 - The names and their order, the caps, the margins and the epsilons are as on record.
 
 **What's saved and printed**
@@ -143,15 +147,14 @@ In a sparse state, districts near zero gain on average, and the busy ones pay fo
 - A report is only made from a ledger that was just saved, or read and synced.
 - `release` prints the release that has the given plan's name and the given inputs' hash, and `show`
   the one that was named. The JSON has that release's tables as they are on record, or rounded as
-  above for `--round`, and the ledger's balance just after it. For `--csv`, only the choice of
-  release and of N is proved.
+  above for `--round`, and the ledger's balance just after it.
 - `budget` prints the ledger's balance, and the cost of every release and table.
 - Nothing else goes to standard output, apart from the help.
 
-The compiler also checks that only src/counts.stet can read a release's true counts once they're
-gathered, or draw noise, and that reconciliation, rounding and the capping of one person reach
-nothing but their arguments. A release is made from the plan and those counts, which have no place
-for a person.
+The compiler also checks that only src/counts.stet can draw noise, or read the true counts that are
+handed to it. The code that reads the files and adds up the records sees them before that.
+Reconciliation, rounding and the capping of one person can use nothing but their arguments. A release
+is made from the plan and the true counts, and neither has a place for a person's identifier.
 
 ## What's checked at run time
 - The sampler returns as many values as were asked for, each within ±10^15. One beyond that would
