@@ -1,8 +1,10 @@
 // These tests run the real main, and the real sampler, on a simulated machine.
+import file_details
 import server/scenarios {
   CommandResult, check_all_or_nothing, check_concurrent, read_file_bytes, run_command, write_file,
   start_command, power_loss, set_disk_fault, read_file,
 }
+import sim
 import ./samples { counts_csv, plan_json, secret }
 
 // Runs a test's commands on a machine whose ledger, in the folder book, has a budget of 1.5.
@@ -776,5 +778,96 @@ test "a release from records can be rounded, as can one from the first version" 
     write_file("book/ledger", first_ledger)
     expect published("show --ledger book 2026-q4 --round 100")
       == [[27600, 18300, 9300, 3100, 3100, 0], [3100, 2200, 900, 300, 300, 0]]
+  })
+}
+
+// What someone might do to the ledger in the folder book while a run uses it. There's a link to it,
+// current, and a second ledger in the folder other. `given` is the run's --ledger, and `own` and
+// `other` are the folders that the two ledgers are in afterward.
+table Switch     | given: Str | own: Str | other: Str | is_of_file: Bool {
+  repoint_link   | "current"  | "book"   | "other"    | false
+  replace_target | "current"  | "old"    | "book"     | false
+  replace_folder | "book"     | "old"    | "book"     | false
+  move_folder    | "book"     | "old"    | "other"    | false
+  replace_file   | "book"     | "old"    | "book"     | true
+  move_file      | "book"     | "old"    | "other"    | true
+  copy_over_file | "book"     | "old"    | "book"     | true
+}
+
+fn Switch.make(self) {
+  match self {
+    :repoint_link => {
+      io.remove("current")
+      file_details.make_symlink("other", "current")
+    }
+    :replace_target | :replace_folder | :move_folder => {
+      io.rename("book", "old")
+      if @other == "book" { io.rename("other", "book") }
+    }
+    :replace_file | :move_file => {
+      io.make_folders("old")
+      io.rename("book/ledger", "old/ledger")
+      if @other == "book" { io.rename("other/ledger", "book/ledger") }
+    }
+    :copy_over_file => {
+      write_file("old/ledger", io.read("book/ledger"))
+      file = io.open_to_write("book/ledger")
+      file.resize(0)
+      file.add(io.read("other/ledger"))
+    }
+  }
+}
+
+// A run has written its new ledger in the folder book, and has yet to rename it.
+fn has_draft() -> Bool {
+  io.list("book").any(each => each.name != "ledger" and each.stat.size > 0)
+}
+
+test "whenever a ledger is switched, a release changes just the one whose balance it prints"
+    with scenarios {
+  (switch, operation) = (each(Switch.all), each(1..=45))
+  with_ledger(() => {
+    expect run_command("init --ledger other --budget 9") == CommandResult {}
+    file_details.make_symlink("book", "current")
+    saved = ["book", "other"].map(folder => read_file_bytes("{folder}/ledger"))
+    (ran, had_draft) = sim.pause_at_file_operation(
+      operation,
+      1m,
+      () => run_command(release_of("q4").replace("book", switch.given)),
+      _ => {
+        found = has_draft()
+        switch.make()
+        found
+      },
+    )
+
+    if had_draft is none { return }
+    expect operation < 45  // So no operation was left out.
+
+    // A rename can't be made to depend on what it replaces, so a file's last moment is unguarded.
+    if switch.is_of_file and had_draft == true { return }
+
+    charged = ["1.5", "9.0"].find_where(budget => ran.stdout.contains("\"total\": {budget}"))
+    if charged is none { expect (ran.exit_code, ran.stdout) == (2, "") }
+    for at, folder in [switch.own, switch.other] {
+      if charged == at {
+        expect run_command("show --ledger {folder} 2026-q4") == ran
+      } else {
+        expect read_file_bytes("{folder}/ledger") == saved[at]
+      }
+    }
+  })
+}
+
+test "a ledger is reached through a link to its folder, or one to its file in that folder"
+    with scenarios {
+  with_ledger(() => {
+    file_details.make_symlink("book", "current")
+    io.rename("book/ledger", "book/2026")
+    file_details.make_symlink("2026", "book/ledger")
+    printed = CommandResult { stdout: example_report }
+    expect run_command(release_of("q4").replace("book", "current")) == printed
+    expect run_command("show --ledger current 2026-q4") == printed
+    expect read_file_bytes("book/2026") == first_ledger
   })
 }
