@@ -28,6 +28,8 @@
 12. Rounding costs nothing and changes nothing on record. Without `--round`, `show` and a repeat print
     the figures on record.
 13. The same release and N always give the same figures, in JSON and in CSV.
+14. A run never changes any ledger but the one that it read, and shows no figure that isn't on that
+    ledger's record.
 
 ## Other rules
 - Epsilon is that of pure differential privacy, for adding or removing one person. It adds up over
@@ -63,6 +65,9 @@
 - A report's balance is the one just after that release. `budget` has today's.
 - A release stays charged if its output is lost.
 - A ledger's budget can't be changed, and a missing or damaged ledger is never started afresh.
+- A run keeps to the folder that `--ledger` led to when it started, even if that's renamed or a link
+  is repointed. If the ledger's own file is moved or replaced after a release has read it, the release
+  fails with exit 2. That file may be a link, but only one that never leaves its folder.
 - There's no national figure. Adding up the states gives one at no cost.
 - A range is built around the noisy count, so it isn't always centered on the published one.
 - In the CSV, a state's own row has an empty district. The file starts with a byte-order mark, and a

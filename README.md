@@ -30,8 +30,10 @@ release to a privacy budget.
   published. Error messages are private, since they can name a row of the counts.
 - **The ledger** is private, since it holds a hash of each release's true counts. Keep one for all
   releases about the same people. Deleting it or restoring an old copy forgets what was spent, and
-  a copy that's in use has a budget of its own. A release that a restored ledger lacks can be made
-  again with new noise, and both are then public for the cost of one.
+  a copy or a hard link that's in use has a budget of its own. A release that a restored ledger lacks
+  can be made again with new noise, and both are then public for the cost of one. The folder may be
+  reached by a link, and may be renamed at any time. Move or replace the file inside it only between
+  releases: a release checks for that just before it saves, but can't see it in the instant after.
 
 Running a release again prints the same report and costs nothing. It still asks for random bytes, but
 they needn't be the same ones. The exit code is 1 if a release is over budget or its name was used
@@ -181,5 +183,6 @@ is made from the plan and the true counts, and neither has a place for a person'
   are compared with a plain model, on histories of up to 100 releases.
 - The ledger's file, under damage, failing disks, kills, power cuts and runs at the same time, and
   that a file from the first version still reads.
+- That a release changes no other ledger when a link, the folder or the file is switched under it.
 
 [NOTES.md](NOTES.md) has the open questions and the smaller rules.

@@ -10,14 +10,14 @@ import ./plan { Cost }
 import ./records { Export }
 import ./report
 import ./rounding { Step }
-import ./storage
+import ./storage { Home }
 
 // Figures are only ever shown from a ledger that is on disk.
 claim before report.publication(book, _, _) {
-  storage.load returned book or storage.save(_, book) returned _
+  storage.load returned (book, _) or storage.save(_, book) returned _
 }
 
-claim before report.spreadsheet(book, _, _) { storage.load returned book }
+claim before report.spreadsheet(book, _, _) { storage.load returned (book, _) }
 
 // All that's printed, apart from the help, is the answer to the command line.
 claim before io.write_stdout(output) {
@@ -39,8 +39,9 @@ claim before storage.publish(_, _, secret) {
 }
 
 // A save keeps the budget and every release of the ledger that it replaces.
-claim before storage.save(folder, now) {
-  last storage.load(folder) returned was
+claim before storage.save(home, now, stamp) {
+  last storage.load(home) returned (was, loaded)
+    and stamp == loaded
     and now.budget == was.budget
     and now.releases.size >= was.releases.size
     and now.releases[..was.releases.size] == was.releases
@@ -48,8 +49,9 @@ claim before storage.save(folder, now) {
 
 claim never uses files except [
   files.read,
-  io.lock,
-  io.sync,
+  io.Folder.open_to_edit,
+  io.Folder.lock,
+  io.Folder.sync,
   io.make_private_folders,
   io.save_new,
   storage.save,
@@ -166,8 +168,8 @@ spec fn is_read_from(true_counts: TrueCounts, inputs: Inputs) -> Bool {
 
 // The output reports a release on record that has this plan's name and these counts' fingerprint.
 spec fn is_release(output: [u8], folder: Path, inputs: Inputs) -> Bool {
-  any storage.publish(kept_in, true_counts, secret) returned (book, at) {
-    kept_in == folder
+  any storage.publish(home, true_counts, secret) returned (book, at) {
+    home.path == folder
       and is_read_from(true_counts, inputs)
       and read_secret(inputs.random) returned secret
       and report.is_publication(output, book, at, 1)
@@ -176,8 +178,9 @@ spec fn is_release(output: [u8], folder: Path, inputs: Inputs) -> Bool {
   }
 }
 
-fn publish(folder: Path, inputs: Inputs) -> Text {
-  claim if succeeds { is_release(result, folder, inputs) }
+// The ledger's folder is open already, since its path may lead elsewhere once the inputs are read.
+fn publish(home: Home, inputs: Inputs) -> Text {
+  claim if succeeds { is_release(result, home.path, inputs) }
 
   plan_source = io.read(inputs.plan.path())
   planned = plan.parse(plan_source) catch plan.Problem(problem) {
@@ -205,7 +208,7 @@ fn publish(folder: Path, inputs: Inputs) -> Text {
     )
   }
 
-  (book, at) = storage.publish(folder, true_counts, secret) catch plan.Problem(problem) {
+  (book, at) = storage.publish(home, true_counts, secret) catch plan.Problem(problem) {
     fail bad_input(inputs.plan, problem.message)
   }
 
@@ -216,8 +219,8 @@ data NoSuchRelease { name: Text }
 
 // The output reports the release of this name.
 spec fn is_shown(output: [u8], folder: Path, name: Str, options: Show) -> Bool {
-  any storage.load(kept_in) returned book {
-    kept_in == folder and any at in 0..book.releases.size {
+  any storage.load(home) returned (book, _) {
+    home.path == folder and any at in 0..book.releases.size {
       book.releases[at].name == name
         and if options.csv {
           output == report.spreadsheet(book, at, options.round).bytes
@@ -231,10 +234,12 @@ spec fn is_shown(output: [u8], folder: Path, name: Str, options: Show) -> Bool {
 fn show(folder: Path, name: Str, options: Show) -> Text {
   claim if succeeds { is_shown(result, folder, name, options) }
   claim if fails NoSuchRelease(_) {
-    last storage.load(folder) returned book and every made in book.releases { made.name != name }
+    any storage.load(home) returned (book, _) {
+      home.path == folder and every made in book.releases { made.name != name }
+    }
   }
 
-  book = storage.read(folder)
+  book = storage.read(storage.open(folder))
   at = book.find(name) else fail NoSuchRelease { name }
   if options.csv {
     report.spreadsheet(book, at, options.round)
@@ -248,8 +253,8 @@ spec fn is_answer(output: [u8], folder: Path, command: Command) -> Bool {
     :init(init) => output.size == 0 and storage.create(folder, init.budget) returned _
     :release(inputs) => is_release(output, folder, inputs)
     :show(name, options) => is_shown(output, folder, name, options)
-    :budget => any storage.load(kept_in) returned book {
-      kept_in == folder and report.is_statement(output, book)
+    :budget => any storage.load(home) returned (book, _) {
+      home.path == folder and report.is_statement(output, book)
     }
   }
 }
@@ -263,9 +268,9 @@ fn run(folder: Path, command: Command) -> Text {
       storage.create(folder, init.budget)
       ""
     }
-    :release(inputs) => publish(folder, inputs)
+    :release(inputs) => publish(storage.open(folder), inputs)
     :show(name, options) => show(folder, name, options)
-    :budget => report.statement(storage.read(folder))
+    :budget => report.statement(storage.read(storage.open(folder)))
   }
 }
 

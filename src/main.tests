@@ -849,6 +849,9 @@ test "whenever a ledger is switched, a release changes just the one whose balanc
 
     charged = ["1.5", "9.0"].find_where(budget => ran.stdout.contains("\"total\": {budget}"))
     if charged is none { expect (ran.exit_code, ran.stdout) == (2, "") }
+
+    // The folder's opened first.
+    if operation > 1 and not switch.is_of_file { expect charged == 0 }
     for at, folder in [switch.own, switch.other] {
       if charged == at {
         expect run_command("show --ledger {folder} 2026-q4") == ran

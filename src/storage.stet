@@ -1,8 +1,11 @@
 // Keeps a ledger on disk, as one file in a folder of its own. Runs take turns by locking the
 // folder.
 import bytes
+import file_changes { PendingFile, SaveOptions }
+import file_details
 import io
 import sha256
+import system { Disk }
 import ./counts { TrueCounts }
 import ./ledger { Ledger }
 import ./plan { Cost }
@@ -11,6 +14,7 @@ pub table Problem | message: Str {
   missing         | "there's no ledger here (init makes one)"
   exists          | "there's a ledger here already"
   damaged         | "the ledger is damaged, or is from a newer version"
+  replaced        | "the ledger was moved or replaced during the release, so nothing was charged"
 }
 
 const digest_size = 32
@@ -59,66 +63,135 @@ pub fn create(folder: Path, budget: Cost) {
   }
 }
 
-pub fn read(folder: Path) -> Ledger {
-  claim if succeeds { last load returned book and book == result }
+// Where a ledger is kept. The folder is held open, so that a run locks, reads and saves in the same
+// one wherever `path` comes to lead. `name` is the ledger's file in it.
+pub type Home { pub readonly path: Path, folder: io.Folder, name: Text }
 
-  _lock = lock(folder)
-  load(folder)
+// Tells a ledger's file from any other that takes its name, or is copied over it.
+data Stamp { device: Int, inode: Int, digest: List<u8> }
+
+pub fn open(path: Path) -> Home {
+  claim if succeeds { result.path == path }
+  claim before io.Folder.open_to_edit(opened) { opened == path }
+
+  {
+    folder = io.Folder.open_to_edit(path)
+
+    // A Folder follows no link, and the file may be a link to another in the same folder.
+    is_link = folder.stat("ledger")?.kind == :link
+    name: Text = if is_link {
+      file_details.resolve_inside_text(path, "ledger", :follow)
+    } else {
+      "ledger"
+    }
+
+    Home { path, folder, name }
+  } catch io.Error { reason: :missing, .. } {
+    fail Problem.missing
+  }
+}
+
+pub fn read(home: Home) -> Ledger {
+  claim if succeeds { last load(home) returned (book, _) and book == result }
+
+  _lock = home.folder.lock()
+  load(home).0
 }
 
 // Returns the ledger, once it's safely on disk, and the position of the release in it.
-pub fn publish(folder: Path, counts: TrueCounts, secret: [u8]) -> (Ledger, Size) {
+pub fn publish(home: Home, counts: TrueCounts, secret: [u8]) -> (Ledger, Size) {
   claim if succeeds {
-    (last load(folder) returned book and book == result.0) or save(folder, result.0) returned _
+    (last load(home) returned (book, _) and book == result.0) or save(home, result.0) returned _
+  }
+
+  claim if succeeds {
+    result.1 < result.0.releases.size
+      and result.0.releases[result.1].name == counts.plan.name
+      and result.0.releases[result.1].fingerprint == counts.fingerprint()
   }
 
   // All that a save adds is the release of these counts, with the noise that it's charged for.
-  claim before save(_, now) {
-    last load(folder) returned was
+  claim before save(_, now, _) {
+    last load(home) returned (was, _)
       and now.releases.size == was.releases.size + 1
       and now.releases[was.releases.size].is_drawn_from(counts, secret)
   }
 
-  _lock = lock(folder)
-  var book = load(folder)
+  _lock = home.folder.lock()
+  var (book, stamp) = load(home)
   had = book.releases.size
   at = book.publish(counts, secret)
-  if book.releases.size > had { save(folder, book) }
+  if book.releases.size > had { save(home, book, stamp) }
   (book, at)
 }
 
-fn save(folder: Path, book: Ledger) {
-  claim before io.save(path, saved, durable) {
-    path == file_in(folder) and is_file_of(saved, book) and durable
+// Replaces the file that was loaded. The lock doesn't keep out mv or cp, so the stamp is checked,
+// and as late as it can be.
+fn save(home: Home, book: Ledger, loaded: Stamp) {
+  claim before file_changes.with_uncommitted_file_in(folder, name, _, _) {
+    identical(folder, home.folder) and name == home.name
   }
 
-  claim never uses files except [io.save]
-  claim if succeeds { io.save returned _ }
+  claim before PendingFile.commit(draft) {
+    last Disk.write_at(draft.file, 0, saved) returned :done
+      and is_file_of(saved, book)
+      and after Disk.sync returned :done { last current_stamp returned some(now) and now == loaded }
+  }
 
-  io.save(file_in(folder), encode(book))
+  claim never uses files except [
+    files.read,
+    file_changes.with_uncommitted_file_in,
+    Disk.write_at,
+    Disk.sync,
+    PendingFile.commit,
+  ]
+
+  claim Disk.write_at.calls.size <= 1
+  claim if succeeds { PendingFile.commit returned _ }
+
+  file_changes.with_uncommitted_file_in(home.folder, home.name, SaveOptions {}, draft => {
+    if Disk.write_at(draft.file, 0, encode(book)) is :failed(why) { fail home.error(why) }
+    if Disk.sync(draft.file, true) is :failed(why) { fail home.error(why) }
+    if current_stamp(home) != loaded { fail Problem.replaced }
+    draft.commit()
+  })
 }
 
-fn lock(folder: Path) -> io.Lock {
-  io.lock("{folder}/") catch io.Error { reason: :missing, .. } { fail Problem.missing }
+fn Home.error(self, reason: system.FsError) -> io.Error { @folder.error(@name, reason) }
+
+fn stamp_of(file: io.File, saved: [u8]) -> Stamp {
+  stat = file.stat()
+  Stamp { device: stat.device, inode: stat.inode, digest: saved.first_items(digest_size) }
+}
+
+fn current_stamp(home: Home) -> Stamp? {
+  file = home.folder.open(home.name) catch io.Error { reason: :missing, .. } { return none }
+  stamp_of(file, try file.read_exact(0, digest_size))
 }
 
 // A missing or damaged ledger is never taken as an empty one, since that would renew the budget.
-fn load(folder: Path) -> Ledger {
-  claim before io.read(path, _) { path == file_in(folder) }
+fn load(home: Home) -> (Ledger, Stamp) {
+  claim before io.Folder.open(folder, name) { identical(folder, home.folder) and name == home.name }
+  claim before io.File.read_all(file, _) { io.Folder.open returned file }
+  claim before io.Folder.sync(folder, name) { identical(folder, home.folder) and name == "" }
   claim if succeeds {
-    last io.read returned saved and is_intact(saved) and every book: Ledger {
-      if is_file_of(saved, book) { result == book }
+    last io.File.read_all returned saved and is_intact(saved) and every book: Ledger {
+      if is_file_of(saved, book) { result.0 == book }
     }
   }
 
   claim if succeeds {
-    after io.read returned _ { io.sync(folder) returned _ }
+    after io.File.read_all returned _ { io.Folder.sync returned _ }
   }
 
-  saved = io.read(file_in(folder)) catch io.Error { reason: :missing, .. } { fail Problem.missing }
+  file = home.folder.open(home.name) catch io.Error { reason: :missing, .. } {
+    fail Problem.missing
+  }
+
+  saved = file.read_all()
 
   // A run that was killed as it saved may have left a ledger that a power cut would undo. Showing
   // its figures before this sync could give away a release that is then never charged.
-  io.sync(folder)
-  decode(saved) else fail Problem.damaged
+  home.folder.sync()
+  (decode(saved) else fail Problem.damaged, stamp_of(file, saved))
 }
