@@ -874,3 +874,43 @@ test "a ledger is reached through a link to its folder, or one to its file in th
     expect read_file_bytes("book/2026") == first_ledger
   })
 }
+
+test "an option that takes a value can't be given twice, unless it's --records" with scenarios {
+  with_spring(_ => {
+    saved = read_file_bytes("book/ledger")
+    write_file("cut.csv", "person,table,state,district,count\n")
+    var cases: List<(Text, Text)> = [
+      ("--budget", "init --ledger new --budget 1 --budget 100"),
+      ("--counts", release_from("--counts gone.csv --counts counts.csv", "spring")),
+      ("--rows", release_from("--records cut.csv --rows 9 {both_files} --rows 9")),
+      ("--ledger", "--ledger new budget --ledger book"),
+      ("--round", "show --ledger book spring --round=1 --round 10"),
+    ]
+
+    // Each option of each command is also given again with the same value.
+    for command in [
+      "init --ledger new --budget 1",
+      release_from("--counts counts.csv", "spring"),
+      release_from("{both_files} --rows 9"),
+      "show spring --ledger book --round 1",
+      "budget --ledger book",
+    ] {
+      words = command.words().list()
+      for at, word in words {
+        if word.starts_with("--") and word != "--records" {
+          cases.push((word, "{command} {word} {words[at + 1]}"))
+        }
+      }
+    }
+
+    for (option, command) in cases {
+      expect run_command(command) == failure(2, "{option} was given twice (see --help)")
+    }
+
+    expect read_file_bytes("book/ledger") == saved and not io.exists("new")
+  })
+}
+
+test "a flag may be given twice" with scenarios {
+  with_spring(_ => { expect show_spring("--csv --csv") == show_spring("--csv") })
+}
