@@ -30,6 +30,7 @@
 13. The same release and N always give the same figures, in JSON and in CSV.
 14. A run never changes any ledger but the one that it read, and shows no figure that isn't on that
     ledger's record.
+15. No value on the command line is dropped in favor of a later one.
 
 ## Other rules
 - Epsilon is that of pure differential privacy, for adding or removing one person. It adds up over

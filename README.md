@@ -37,7 +37,8 @@ release to a privacy budget.
 
 Running a release again prints the same report and costs nothing. It still asks for random bytes, but
 they needn't be the same ones. The exit code is 1 if a release is over budget or its name was used
-for other inputs, 2 for a bad option or file, and 3 if the output was lost.
+for other inputs, 2 for a bad option or file, and 3 if the output was lost. An option that takes a
+value is refused if it's given twice, even with the same value, unless it's `--records`.
 
 ## Releasing from records
 Give `--records` once for each export, in place of `--counts`, and the command applies the caps.

@@ -283,7 +283,10 @@ fn main() -> u8 {
   claim if result == 0 { io.write_stdout returned _ or cli.report called }
 
   system.private_file_modes()
-  options = cli.read<Options>("private-counts") catch e { return cli.report(e) }
+  options = cli.read<Options>("private-counts", reject_repeats: true) catch e {
+    return cli.report(e)
+  }
+
   folder = options.ledger.path()
   output = run(folder, options.command) catch e {
     return match e {
