@@ -914,3 +914,17 @@ test "an option that takes a value can't be given twice, unless it's --records" 
 test "a flag may be given twice" with scenarios {
   with_spring(_ => { expect show_spring("--csv --csv") == show_spring("--csv") })
 }
+
+test "records can't be given as counts, even for a repeat" with scenarios {
+  with_ledger(() => {
+    rows = counts_csv.lines()[1..].map(line => "ann,{line}").join("\n")
+    write_file("uses.csv", records_file(rows))
+    for _ in 0..2 {
+      expect_refused(
+        release_from("--counts uses.csv", "q4", "random"),
+        "uses.csv: counts can't have a person column (give each person's uses with --records)",
+      )
+      expect run_command(release_of("q4")) == CommandResult { stdout: example_report }
+    }
+  })
+}
