@@ -164,3 +164,26 @@ test "damaged counts are read or refused, and never crash" (position: u16, byte:
   source[Int(position) % source.size] = byte
   _ = read_counts(source.utf8_lossy()) catch Problem(_) { return }
 }
+
+type RowCount = Int where 0 <= it <= 8
+
+// Returns the counts in this layout, with `heading` for the extra column, and only the first rows.
+fn with_column(layout: Layout, heading: Str, rows: Size) -> Text {
+  var lines = Layout { ..layout, has_extra_column: true }.lines()
+  lines[0] = lines[0].replace("note", heading)
+  lines.first_items(1 + rows).join("")
+}
+
+test "a file that's headed as records is never read as counts, whatever else is wrong with it" (
+  layout: Layout,
+  rows: RowCount,
+  rest: Text,
+) {
+  source = each("", "\u{feff}", "\n") + with_column(layout, "person", rows) + rest
+  expect problem_in(source).contains("--records")
+}
+
+test "any other extra column is ignored" (layout: Layout) {
+  heading = each("Person", "persons", "person ", " person", "person_id", "")
+  expect read_counts(with_column(layout, heading, 8)) == read_counts(counts_csv)
+}
