@@ -40,8 +40,8 @@
 - So that figures stay exact in 64 bits and in other people's JSON readers, a cap is at most
   1,000,000 and a state's true total at most 10^15.
 - A missing, repeated or unplanned row of counts is refused, as is an unknown field in a plan. Extra
-  columns in the counts are ignored, but no two columns may share a name. Names are compared byte
-  for byte.
+  columns in the counts are ignored, but none may be named person, even for a repeat, and no two may
+  share a name. Names are compared byte for byte.
 - A message quotes nothing from the counts but the table, state and district of a repeated or
   unplanned row. None quotes the records, or says how many rows or people they have.
 - Records are read like the counts, and a row has 0 to 1,000,000,000 uses. Rows for the same person,

@@ -19,7 +19,9 @@ release to a privacy budget.
   (1 by default) sets its share of the cost.
 - **The counts** ([example](example/counts.csv)) have one row for each table and district. The last
   row needs a line break too, to show that the file is whole. **Cap each person's contribution before
-  you add them up,** since the command can't check that. Or give it the records, as below.
+  you add them up,** since the command can't check that. Or give it the records, as below. Counts
+  with a column named exactly `person` are refused, as records given by mistake. Records under another
+  heading, such as `Person` or `user`, can't be told from counts, and would get no cap.
 - **The random bytes** must be secret, because they fix the noise. At least 32 are needed.
   Whoever has them can work out true counts from the report, so /dev/urandom is the safest source.
   Bytes that others have, such as an old report, pass as random and then hide nothing.
@@ -172,7 +174,8 @@ is made from the plan and the true counts, and neither has a place for a person'
 - That different labels and random bytes give unrelated noise, and that the margin covers 95% of it.
   The privacy guarantee itself is the standard one for this noise, and isn't proved here.
 - Parsing the plan and the rows of counts, reading the random bytes, and writing the CSV.
-- That counts which are cut short are refused, and that error messages leave out the true counts.
+- That counts which are cut short or have a person column are refused, and that error messages leave
+  out the true counts.
 - Parsing the records, and matching each row to its tables and its district. The capped counts are
   compared with a plain model in any order of rows and files, and with [another](test/quarter.py)
   on five million rows, where `--counts` has to give the same report and the same ledger.

@@ -84,11 +84,24 @@ spec fn is_part_of(rows: Map<Cell, TrueCount>, all: Map<Cell, TrueCount>) -> Boo
 // CSV lets the last line go without an ending, but then 18250 that was cut to 18 would pass.
 pub const cut_short_message = "the last line may be cut short (if it's whole, add a line break)"
 
+fn decode_rows(source: Str) -> List<Row> {
+  // Records have every column that counts do, and would be published with no cap.
+  var header = csv.reader(source, ',')
+  if header.next() and header.row.has("person") {
+    fail Problem {
+      message: "counts can't have a person column (give each person's uses with --records)",
+    }
+  }
+
+  csv.decode<Row>(source, ',')
+}
+
 fn read_rows(source: Str) -> Map<Cell, TrueCount> {
   var counts = Map<Cell, TrueCount>()
-  rows = csv.decode<Row>(source, ',') catch e {
+  rows = decode_rows(source) catch e {
     fail Problem {
       message: match e {
+        Problem(problem) => problem.message
         csv.ParseError(problem) => "{problem}"
         // The hint quotes the first line, which has a true count if the header is missing.
         csv.RecordError(problem) => "{csv.RecordError { ..problem, hint: "" }}"
