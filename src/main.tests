@@ -928,3 +928,62 @@ test "records can't be given as counts, even for a repeat" with scenarios {
     }
   })
 }
+
+test "lines of only commas are skipped in both kinds of file, and counted in a line's number"
+    with scenarios {
+  with_records(() => {
+    write_file(
+      "autumn",
+      `{"name": "autumn", "epsilon": 2, "tables": [{"name": "logins", "cap": 5}], `
+        + `"states": [{"name": "Ohio", "districts": ["North", "South"]}]}`,
+    )
+    write_file("key", "Zr4m8QdT1vXc6LhB9sYe3NwK7gPa2UfJ5oCi0E")
+    write_file(
+      "a.csv",
+      "\u{feff}"
+        + """
+          ,,,,
+          person,table,state,district,count
+          ann,logins,Ohio,North,8
+          ,
+          ann,logins,Ohio,South,2
+          bob,logins,Ohio,North,3
+          ,,,,,
+
+          """.replace("\n", "\r\n"),
+    )
+    write_file(
+      "b.csv",
+      "\n,,\n" + records_file("""
+        "cy
+        ,,
+        d",logins,Ohio,South,4
+        "cy
+        d",logins,Ohio,South,4
+        dee,logins,Ohio,North,5
+        ,,
+        """),
+    )
+    write_file(
+      "capped.csv",
+      """
+        ,,,,
+        table,state,district,count,persons
+        logins,Ohio,North,12,3
+        ,,,,,,
+        logins,Ohio,South,9,3
+        ,,
+
+        """,
+    )
+    for inputs in ["--records a.csv --records b.csv --rows 6", "--counts capped.csv"] {
+      expect published(release_from(inputs, "autumn")) == [[30, 23, 7]]
+    }
+
+    write_file("headless.csv", ",,,,\n\nperson,table,state,district\nann,logins,Ohio,North\n")
+    expect_refused(
+      release_from("--records headless.csv", "autumn"),
+      "headless.csv: count: there's no column with this name, on line 3",
+    )
+  })
+}
