@@ -1,5 +1,5 @@
 import random
-import ./samples { counts_csv, plan_json, secret }
+import ./samples { EmptyLine, counts_csv, plan_json, secret, with_empty_lines }
 
 fn read_counts(source: Str, plan_source: Str = plan_json) -> TrueCounts {
   parse(source, plan.parse(plan_source))
@@ -186,4 +186,24 @@ test "a file that's headed as records is never read as counts, whatever else is 
 test "any other extra column is ignored" (layout: Layout) {
   heading = each("Person", "persons", "person ", " person", "person_id", "")
   expect read_counts(with_column(layout, heading, 8)) == read_counts(counts_csv)
+}
+
+test "empty lines change nothing in the counts but a message's line" (
+  layout: Layout,
+  empty_lines: List<EmptyLine>,
+) {
+  mark = each("", "\u{feff}")
+  rows = layout.lines()
+  (source, starts) = with_empty_lines(rows, empty_lines)
+  expect read_counts(mark + source) == read_counts(counts_csv)
+  expect problem_in("{mark}{source},,") == cut_short_message
+  expect problem_in(mark + source.replace("count", "total"))
+    == "count: there's no column with this name, on line {starts[0]}"
+
+  at = rows.find_where(row => row.contains("9400")) else panic("it's in the example")
+  expect problem_in(mark + source.replace("9400", "x"))
+    == "count: must be a whole number, on line {starts[at]}"
+
+  (records, _) = with_empty_lines(["person,{rows[0]}"], empty_lines)
+  expect problem_in(mark + records).contains("--records")
 }

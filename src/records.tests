@@ -1,5 +1,6 @@
 import random
 import sha256
+import ./samples { EmptyLine, with_empty_lines }
 
 const plan_json = """
   \{"name": "q1", "epsilon": 1,
@@ -211,4 +212,37 @@ test "with a total of rows, a file that's cut anywhere is refused" {
   source = zeros + "ann,logins,Ohio,North,30\nbob,sent,Ohio,South,12\n"
   expect problem_in([source], 4) == "nothing"
   for size in 0..source.size { expect read([source[..size]], 4) fails Problem { .. } }
+}
+
+// These would be taken for one another if a line inside a cell were skipped or emptied.
+const quoted_people: List<Text> = [
+  "a\nb", "a\n\nb", "a\n,\nb", "a\n,,\nb", "a\r\n,\r\nb", "a\"\n\nb", "a\"\n,\nb", ",", "\n,",
+]
+
+test "empty lines change nothing in the records but a message's line" (
+  empty_lines: List<EmptyLine>,
+) {
+  mark = each("", "\u{feff}")
+
+  // An empty first column makes every row begin as an empty line would.
+  var rows = zeros.lines().map(line => ",{line}\n")
+  rows += quoted_people.map(name => ",\"{name.replace(`"`, `""`)}\",logins,Ohio,Lake,9\n")
+  (source, starts) = with_empty_lines(rows, empty_lines)
+  expect read([mark + source], 11) == counts_of([0, 0, 36, 0], [0, 0, 9, 0], [0, 0, 0, 0])
+  expect problem_in(["{mark}{source},,"]) == "file1: {counts.cut_short_message}"
+  expect problem_in([mark + source.replace("count", "total")])
+    == "file1: count: there's no column with this name, on line {starts[0]}"
+
+  for at in 1..rows.size {
+    var changed = copy rows
+    changed[at] = rows[at].replace("Ohio", "Iowa")
+    expect problem_in([mark + with_empty_lines(changed, empty_lines).0])
+      == "file1: the plan doesn't have this state or district, on line {starts[at]}"
+  }
+}
+
+test "a line with anything but commas in it isn't skipped" {
+  line = each(", ,", " ,,", ",,x", `"",`, ",\u{feff},", "\u{feff},,")
+  expect problem_in(["{zeros}{line}\n"])
+    == "file1: a row has a different number of cells than the header, on line 4"
 }

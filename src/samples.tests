@@ -1,4 +1,26 @@
-// The example's files, for the tests to share.
+// The example's files and other inputs, for the tests to share.
 pub const plan_json: Str = embed "../example/plan.json"
 pub const counts_csv: Str = embed "../example/counts.csv"
 pub const secret = "0123456789abcdef0123456789abcdef"
+
+type Commas = Int where 0 <= it <= 9
+
+// A blank line or one of only commas. It goes before the row at `position`, counted in a circle.
+pub data EmptyLine { position: u8, commas: Commas, is_crlf: Bool }
+
+// Returns a file with the empty lines among its rows, and the line on which each row starts.
+pub fn with_empty_lines(rows: [Text], empty_lines: [EmptyLine]) -> (Text, List<Int>) {
+  var source = "", starts = List<Int>()
+  for at in 0..=rows.size {
+    for line in empty_lines.filter(each => Int(each.position) % (rows.size + 1) == at) {
+      source.add(",".repeat(line.commas) + if line.is_crlf { "\r\n" } else { "\n" })
+    }
+
+    if rows.get(at) is some(row) {
+      starts.push(source.count("\n") + 1)
+      source.add(row)
+    }
+  }
+
+  (source, starts)
+}
