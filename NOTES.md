@@ -1,5 +1,9 @@
 # Notes
 ## Open questions
+- **Are two files of records the same file if they differ only by skipped lines?** It's taken that
+  they aren't, since an export that's saved again stays a limit. So a file that's given twice is
+  refused, but beside a copy with one more blank line it's accepted, and its rows count twice, up to
+  the cap. That's the one place where such a line decides whether a release is made (rule 16).
 - **May a rounded district be on its farther multiple, so that its state adds up?** It's taken that
   it may. The ticket for `--round` asks for figures as near as they can be, and doesn't lift rule 5.
   At `--round 10`, districts of 14 and 13 are shown as 20 and 10, since their state of 27 is 30.
@@ -31,6 +35,8 @@
 14. A run never changes any ledger but the one that it read, and shows no figure that isn't on that
     ledger's record.
 15. No value on the command line is dropped in favor of a later one.
+16. Adding or removing blank lines or lines of only commas, outside quoted cells, never changes a
+    release.
 
 ## Other rules
 - Epsilon is that of pure differential privacy, for adding or removing one person. It adds up over
@@ -53,8 +59,11 @@
 - Records are refused for a row with a blank person, a bad count, an unplanned state or district or a
   name that no table takes, for a table that gets no rows, for two files with the same bytes unless
   they have no rows, and for a total of rows other than `--rows`.
-- A row of records counts once toward `--rows`, however many tables take it. Blank lines and lines
-  of only commas are skipped, and don't count.
+- A row of records counts once toward `--rows`, however many tables take it.
+- In counts and records, blank lines and lines of only commas are skipped, whatever their length, even
+  above the header or just after a byte-order mark. They don't count toward `--rows`, but do in a
+  message's line number. Inside a quoted cell they're part of it, and a last one needs its line break.
+  A row as wide as the header, whose cells are all empty, is skipped even if they're quoted.
 - A table's `from` names rows and never another table, so it isn't followed further. It's ignored
   with `--counts`. Writing it makes a different plan, even if it's the table's own name.
 - A repeat has the same plan, with its lists in the same order, and the same counts, in any order.

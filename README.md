@@ -179,6 +179,7 @@ is made from the plan and the true counts, and neither has a place for a person'
 - Parsing the records, and matching each row to its tables and its district. The capped counts are
   compared with a plain model in any order of rows and files, and with [another](test/quarter.py)
   on five million rows, where `--counts` has to give the same report and the same ledger.
+- That blank lines and lines of only commas change nothing, in counts or in records.
 - That bad records are refused, and that no message quotes them or says how many there are.
 - That the CSV has the same rounded figures as the JSON, that rounding leaves the ledger as it was,
   and that a bad N is refused. Rounded figures are compared with a plain model, and with

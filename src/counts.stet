@@ -4,6 +4,7 @@ import csv
 import json
 import sha256
 import ./capping { Uses }
+import ./comma_lines
 import ./noise { Noise, Sampler, Scale }
 import ./plan { Plan, Problem }
 import ./reconcile { Measurement, NoisyState }
@@ -98,7 +99,8 @@ fn decode_rows(source: Str) -> List<Row> {
 
 fn read_rows(source: Str) -> Map<Cell, TrueCount> {
   var counts = Map<Cell, TrueCount>()
-  rows = decode_rows(source) catch e {
+  blanked = comma_lines.make_blank(source)
+  rows = decode_rows(blanked else source) catch e {
     fail Problem {
       message: match e {
         Problem(problem) => problem.message

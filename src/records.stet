@@ -3,6 +3,7 @@
 import csv
 import json
 import ./capping { District, Place, Uses }
+import ./comma_lines
 import ./counts { TrueCounts }
 import ./plan { Cap, Name, Plan, Problem }
 
@@ -161,15 +162,16 @@ fn Records.read(edit self, source: Str) {
   // This comes first, since a message about the row that was cut would say how many there are.
   if not source.ends_with("\n") { fail Problem { message: counts.cut_short_message } }
 
-  var reader = csv.named_reader(source, ',')
+  blanked = comma_lines.make_blank(source)
+  var reader = csv.named_reader(blanked else source, ',')
   for column in csv.column_names<Row>() {
     if not reader.names.has(column) {
-      fail Problem { message: "{column}: there's no column with this name, on line 1" }
+      fail Problem { message: "{column}: there's no column with this name, on line {reader.line}" }
     }
   }
 
   while reader.next() {
-    if reader.row.all(cell => cell.is_empty()) { continue }  // A spreadsheet's blank line.
+    if reader.row.all(cell => cell.is_empty()) { continue }  // An empty row with quoted cells.
     @add(reader.decode<Row>(), reader.line)
   }
 }

@@ -246,3 +246,7 @@ test "a line with anything but commas in it isn't skipped" {
   expect problem_in(["{zeros}{line}\n"])
     == "file1: a row has a different number of cells than the header, on line 4"
 }
+
+test "a row of empty cells is skipped even if they're quoted" {
+  expect problem_in([zeros + `"","",,,""` + "\n"], 2) == "nothing"
+}
