@@ -41,3 +41,11 @@ done
 
 # The ledger holds fingerprints of the true counts, so other users can't read it.
 test "$(ls -l book/ledger | cut -c1-10)" = -rw-------
+
+# Help that can't be written is lost output.
+if [ -w /dev/full ]; then
+  code=0
+  "$PROGRAM" --help > /dev/full 2> err || code=$?
+  test $code = 3
+  grep -qF 'the output is incomplete' err
+fi
