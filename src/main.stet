@@ -26,7 +26,10 @@ claim before io.write_stdout(output) {
   }
 }
 
+// Only `io.write_stdout` says when output is lost, so the other two are never left to print.
 claim never uses Stdout except [io.write_stdout, cli.read, cli.report]
+claim before cli.read<Options>(_, _, _, _, prints_help) { not prints_help }
+claim before cli.report(error) { error.reason is not :help }
 
 // A reader has the plan and can guess at the counts or the records, so noise that any of them fixed
 // would hide nothing.
@@ -280,7 +283,8 @@ fn complain(exit_code: u8, message: Str) -> u8 {
 
 fn main() -> u8 {
   claim io.write_stdout.calls.size <= 1
-  claim if result == 0 { io.write_stdout returned _ or cli.report called }
+  claim if result == 0 { io.write_stdout returned _ }
+  claim if io.write_stdout failed _ { result == 3 }
 
   system.private_file_modes()
   options = cli.read<Options>("private-counts", reject_repeats: true) catch e {
