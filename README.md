@@ -154,7 +154,8 @@ the CSV has the same ones, rounded or not, is only tested.
   the one that was named. The JSON has that release's tables as they are on record, or rounded as
   above for `--round`, and the ledger's balance just after it.
 - `budget` prints the ledger's balance, and the cost of every release and table.
-- Nothing else goes to standard output, apart from the help.
+- Nothing else goes to standard output, apart from the help. If writing any of it fails, the exit code
+  is 3.
 
 The compiler also checks that only src/counts.stet can draw noise, or read the true counts that are
 handed to it. The code that reads the files and adds up the records sees them before that.

@@ -19,11 +19,14 @@ claim before report.publication(book, _, _) {
 
 claim before report.spreadsheet(book, _, _) { storage.load returned (book, _) }
 
-// All that's printed, apart from the help, is the answer to the command line.
+// All that's printed is the answer to the command line, or the help that it asks for.
 claim before io.write_stdout(output) {
-  any cli.read<Options>(_, _, _, _, _) returned options {
+  (any cli.read<Options>(_, _, _, _, _) returned options {
     is_answer(output, options.ledger.path(), options.command)
-  }
+  })
+    or any cli.read<Options>(_, _, _, _, _) failed request {
+      request.reason is :help and output == help_text(request).bytes
+    }
 }
 
 // Only `io.write_stdout` says when output is lost, so the other two are never left to print.
@@ -281,14 +284,27 @@ fn complain(exit_code: u8, message: Str) -> u8 {
   io.report(exit_code, "private-counts: {system.unquoted_line(message)}")
 }
 
+fn help_text(request: cli.Error) -> Text {
+  request.help.map(line => "{line.unquoted()}\n").join("")
+}
+
+// Returns the exit code.
+fn print(output: Str) -> u8 {
+  io.write_stdout(output) catch e {
+    return complain(3, "the output is incomplete: {e.unquoted()}")
+  }
+
+  0
+}
+
 fn main() -> u8 {
   claim io.write_stdout.calls.size <= 1
   claim if result == 0 { io.write_stdout returned _ }
   claim if io.write_stdout failed _ { result == 3 }
 
   system.private_file_modes()
-  options = cli.read<Options>("private-counts", reject_repeats: true) catch e {
-    return cli.report(e)
+  options = cli.read<Options>("private-counts", reject_repeats: true, prints_help: false) catch e {
+    return if e.reason is :help { print(help_text(e)) } else { cli.report(e) }
   }
 
   folder = options.ledger.path()
@@ -303,9 +319,5 @@ fn main() -> u8 {
     }
   }
 
-  io.write_stdout(output) catch e {
-    return complain(3, "the output is incomplete: {e.unquoted()}")
-  }
-
-  0
+  print(output)
 }

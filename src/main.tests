@@ -987,3 +987,23 @@ test "lines of only commas are skipped in both kinds of file, and counted in a l
     )
   })
 }
+
+test "help is printed, and exits with 3 if it's lost" with scenarios {
+  (command, usage) = each(
+    ("--help", "[options] COMMAND"),
+    ("help", "[options] COMMAND"),
+    ("release -h", "release [options]"),
+    ("help show", "show [options] NAME"),
+  )
+
+  scenarios.run(main, autostart: false, () => {
+    ran = run_command(command)
+    expect (ran.exit_code, ran.stderr) == (0, "")
+    expect ran.stdout.starts_with("usage: private-counts {usage}\n")
+    expect ran.stdout.ends_with("\n  -h, --help\n")
+
+    process = start_command(command)
+    process.close_output()
+    expect process.wait_for_exit(1m) == 3 and process.stderr().contains("the output is incomplete")
+  })
+}
