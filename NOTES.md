@@ -4,12 +4,6 @@
   they aren't, since an export that's saved again stays a limit. So a file that's given twice is
   refused, but beside a copy with one more blank line it's accepted, and its rows count twice, up to
   the cap. That's the one place where such a line decides whether a release is made (rule 16).
-- **May a rounded district be on its farther multiple, so that its state adds up?** It's taken that
-  it may. The ticket for `--round` asks for figures as near as they can be, and doesn't lift rule 5.
-  At `--round 10`, districts of 14 and 13 are shown as 20 and 10, since their state of 27 is 30.
-- **May a rounded range only widen?** It's taken that way, as the ticket doesn't lift rule 7 either.
-  At `--round 1000`, 18,262 to 18,310 is shown as 18,000 to 19,000. The nearest multiples would give
-  18,000 to 18,000, which almost surely misses the true count.
 
 ## Rules that must always hold
 1. Our releases never add up to more than the budget, and one that fits is never refused for cost.
@@ -80,10 +74,14 @@
   fails with exit 2. That file may be a link, but only one that never leaves its folder.
 - There's no national figure. Adding up the states gives one at no cost.
 - A range is built around the noisy count, so it isn't always centered on the published one.
-- In the CSV, a state's own row has an empty district. The file starts with a byte-order mark, and a
-  name that a spreadsheet would run as a formula gets a ' before it. Other names, such as 007, are
-  written as they are.
+- In the CSV, a state's own row has an empty district. The file starts with a byte-order mark.
+- In the CSV, a name that a spreadsheet would run as a formula gets a ' before it. That's one which
+  starts with =, @, a tab or a line break, or with + or - unless it's a number or a phone number.
+  In case a spreadsheet splits cells elsewhere, such an =, @, + or - also gets a ' inside a name, when
+  it follows a comma, semicolon, tab or line break. So `North;-East` is `North;'-East`. Other names,
+  such as 007, `North-East` and `North;-5`, are written as they are. The JSON never adds a '.
 - With `--round`, a state's count goes to the nearest multiple, and a half goes up. Its districts are
   rounded down, and then as many as it takes to add up are rounded up, by largest remainder. Of equal
-  remainders, the first in the plan goes up. So wherever the nearest multiples add up, they're shown.
-- With `--round`, a low is rounded down and a high up.
+  remainders, the first in the plan goes up. So wherever the nearest multiples add up, they're shown,
+  and otherwise a district may be on its farther multiple.
+- With `--round`, a low is rounded down and a high up, so a range only widens.

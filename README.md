@@ -61,8 +61,10 @@ Give `--records` once for each export, in place of `--counts`, and the command a
   for byte, so ann and Ann are two people.
 - **Without `--rows`, a file that's cut between lines goes unnoticed,** and is published and charged.
   Give it the total of rows in all the files, headers apart, as the exporting system reports it.
-- **A file that's given twice is refused,** but only if its bytes are the same. Rows that are in two
+- **A file that's given twice is refused,** but only if its bytes are the same. An export that's
+  saved again, with other line endings or one more empty line, passes as another. Rows that are in two
   different exports count twice, up to the cap.
+- **Blank lines and lines of only commas are skipped,** here and in the counts, and aren't rows.
 
 Five million rows from half a million people (230 MB in three files, for three tables) take about 3
 seconds and 490 MB. The files are held in memory. With long identifiers, and every row in a random

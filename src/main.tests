@@ -1,4 +1,5 @@
 // These tests run the real main, and the real sampler, on a simulated machine.
+import csv
 import file_details
 import server/scenarios {
   CommandResult, check_all_or_nothing, check_concurrent, read_file_bytes, run_command, write_file,
@@ -251,6 +252,22 @@ test "a name with a comma or a formula is safe in a spreadsheet" with scenarios 
     expect run_command(release_of("q4")).exit_code == 0
     rows = run_command("show --ledger book 2026-q4 --csv").stdout
     expect rows.contains(`logins,Ohio,"Doña Ana, N",`) and rows.contains("'=1+1")
+  })
+}
+
+test "a name gets a ' inside it only where another separator would start a formula" with scenarios {
+  (name, written) = each(
+    ("North;-East", "North;'-East"),
+    ("North,=East", "North,'=East"),
+    ("North-East", "North-East"),
+    ("North;-5", "North;-5"),
+  )
+
+  with_ledger(() => {
+    write_file("q4", plan_json.replace("North", name))
+    write_file("counts", counts_csv.replace("North", "\"{name}\""))
+    expect run_command(release_of("q4")).stdout.contains(name)
+    expect csv.rows(run_command("show --ledger book 2026-q4 --csv").stdout, ',')[2][2] == written
   })
 }
 
