@@ -71,8 +71,14 @@ pub type Home { pub readonly path: Path, folder: io.Folder, name: Text }
 data Stamp { device: Int, inode: Int, digest: List<u8> }
 
 pub fn open(path: Path) -> Home {
-  claim if succeeds { result.path == path }
-  claim before io.Folder.open_to_edit(opened) { opened == path }
+  claim if succeeds {
+    result.path == path
+      and (any io.Folder.open_to_edit(opened) returned folder {
+        opened == path and identical(folder, result.folder)
+      })
+      and (result.name == "ledger"
+        or file_details.resolve_inside_text(path, "ledger") returned result.name)
+  }
 
   {
     folder = io.Folder.open_to_edit(path)
