@@ -193,4 +193,4 @@ is made from the plan and the true counts, and neither has a place for a person'
   that a file from the first version still reads.
 - That a release changes no other ledger when a link, the folder or the file is switched under it.
 
-[NOTES.md](NOTES.md) has the open questions and the smaller rules.
+[NOTES.md](NOTES.md) has the rules that must always hold, and the smaller ones.
