@@ -34,6 +34,12 @@ test "a count is a whole number that fits" {
     == `the state's total passes 10^15 at "logins" in "South", "Ohio"`
 }
 
+test "of a missing row and a total that's too large, the first in the plan's order is reported" {
+  large = counts_csv.replace("870", "999999999999999")
+  expect problem_in(large.replace("logins,Utah,West,12\n", "")).starts_with("there's no count")
+  expect problem_in(large.replace("forms,Utah,West,0\n", "")).starts_with("the state's total")
+}
+
 test "lists in the plan's order give the same counts as rows do, within the same limit" {
   planned = plan.parse(plan_json)
   expect from_lists([[18250, 9400, 3120, 12], [2210, 870, 305, 0]], planned)

@@ -1024,3 +1024,86 @@ test "help is printed, and exits with 3 if it's lost" with scenarios {
     expect process.wait_for_exit(1m) == 3 and process.stderr().contains("the output is incomplete")
   })
 }
+
+const winter_plan = `{"name": "winter", "epsilon": 0.75, `
+  + `"tables": [{"name": "logins", "cap": 3, "weight": 2}, {"name": "forms", "cap": 1}], `
+  + `"states": [{"name": "Ohio", "districts": ["North, Upper", "=South", "Lake;-East"]}]}`
+
+const winter_counts = """
+  table,state,district,count
+  logins,Ohio,"North, Upper",412
+  logins,Ohio,=South,96
+  logins,Ohio,Lake;-East,0
+  forms,Ohio,"North, Upper",57
+  forms,Ohio,=South,13
+  forms,Ohio,Lake;-East,2
+
+  """
+
+test "a release with awkward names is made, shown, and not made again in another form"
+    with scenarios {
+  scenarios.run(main, autostart: false, () => {
+    write_file("winter", winter_plan)
+    write_file("dear", winter_plan.replace("winter", "spring").replace("0.75", "0.250001"))
+    write_file("winter.csv", winter_counts)
+    write_file("corrected.csv", winter_counts.replace("13", "14"))
+    write_file("key", "b46cd2be7f80fe6efc23d7135d4fc0c5ccd9d48e324ee3a3d18b9ac7a9045177")
+    expect run_command("init --ledger book --budget 1") == CommandResult {}
+
+    expect published(release_from("--counts winter.csv", "winter"))
+      == [[514, 431, 76, 7], [71, 58, 7, 6]]
+    expect run_command("show --ledger book winter --csv --round 10").stdout == """
+      \u{feff}table,state,district,count,low,high
+      logins,Ohio,,510,480,560
+      logins,Ohio,"North, Upper",430,380,460
+      "logins","Ohio","'=South","70","30","110"
+      "logins","Ohio","Lake;'-East","10","0","40"
+      forms,Ohio,,70,40,100
+      forms,Ohio,"North, Upper",60,30,90
+      "forms","Ohio","'=South","10","0","40"
+      "forms","Ohio","Lake;'-East","0","0","40"
+
+      """
+    expect run_command(release_from("--counts winter.csv", "dear"))
+      == failure(1, "refused: the release costs 0.250001, and only 0.250000 is left")
+    expect run_command(release_from("--counts corrected.csv", "winter"))
+      == failure(1, "refused: a release of that name was made from another plan or other counts")
+    expect statement()
+      == `{"budget":{"total":1.000000,"spent":0.750000,"remaining":0.250000},`
+        + `"releases":[{"name":"winter","epsilon":0.750000,"tables":[`
+        + `{"name":"logins","cap":3,"epsilon":0.500000},`
+        + `{"name":"forms","cap":1,"epsilon":0.250000}]}]}`
+  })
+}
+
+test "a cut last line is reported after a bad row of counts, and before one of records"
+    with scenarios {
+  with_ledger(() => {
+    write_file("winter", winter_plan)
+    write_file(
+      "cut-counts.csv",
+      "table,state,district,count\nlogins,Ohio,=South,many\nforms,Ohio,=South,1",
+    )
+    write_file(
+      "cut-records.csv",
+      records_file("ann,logins,Ohio,=South,many") + "ann,forms,Ohio,=South,1",
+    )
+    expect_refused(
+      release_from("--counts cut-counts.csv", "winter", "random"),
+      "cut-counts.csv: count: must be a whole number, on line 2",
+    )
+    expect_refused(
+      release_from("--records cut-records.csv", "winter", "random"),
+      "cut-records.csv: the last line may be cut short (if it's whole, add a line break)",
+    )
+  })
+}
+
+test "a missing folder is reported before a bad input" with scenarios {
+  with_ledger(
+    () => expect_refused(
+      release_of("nowhere").replace("book", "new"),
+      "new: there's no ledger here (init makes one)",
+    )
+  )
+}
