@@ -6,28 +6,45 @@ const byte_order_mark = "\u{feff}"
 // Returns the file with every such line blank, unless it's inside a quoted cell. Returns none if
 // there's nothing to change, which saves copying a large file.
 pub fn make_blank(source: Str) -> Text? {
-  var changed = "", copied_to = 0
-  var quotes = 0, counted_to = 0
-  var start = if source.starts_with(byte_order_mark) { byte_order_mark.size } else { 0 }
-  loop {
-    end = source.skip(start, ",")
-    rest = source[end..]
-    if end > start and (rest.is_empty() or rest.starts_with("\n") or rest.starts_with("\r\n")) {
-      quotes += source[counted_to..start].count(`"`)
-      counted_to = start
-
-      // The reader refuses a stray quote, so an odd number means that a cell is still open.
-      if quotes % 2 == 0 {
-        changed.add(source[copied_to..start])
-        copied_to = end
-      }
-    }
-
-    line_break = rest.find_bytes("\n,") else break
-    start = end + line_break + 1
+  first_line = if source.starts_with(byte_order_mark) { byte_order_mark.size } else { 0 }
+  var start = try find_unquoted(source, first_line)
+  var blanked: Text = source[..start]
+  while start < source.size {
+    after_commas = source.skip(start, ",")
+    start = find_unquoted(source, after_commas) else source.size
+    blanked.add(source[after_commas..start])
   }
 
-  if copied_to == 0 { return none }
-  changed.add(source[copied_to..])
-  changed
+  blanked
+}
+
+// Returns where the next line of only commas starts, leaving out those in quoted cells. `from` has
+// to be outside any quoted cell itself.
+fn find_unquoted(source: Str, from: Size) -> Size? {
+  var at = from, quotes = 0
+  loop {
+    start = try find(source, at)
+    quotes += source[at..start].count(`"`)
+
+    // The reader refuses a stray quote, so an odd number means that a cell is still open.
+    if quotes % 2 == 0 { return start }
+    at = source.skip(start, ",")
+  }
+}
+
+// Returns where the next line of only commas starts. `from` is at the start or the end of a line.
+fn find(source: Str, from: Size) -> Size? {
+  var start = from
+  while not is_only_commas(source, start) {
+    line_break = try source[start..].find_bytes("\n,")
+    start += line_break + 1
+  }
+
+  start
+}
+
+fn is_only_commas(source: Str, line_start: Size) -> Bool {
+  end = source.skip(line_start, ",")
+  rest = source[end..]
+  end > line_start and (rest.is_empty() or rest.starts_with("\n") or rest.starts_with("\r\n"))
 }
