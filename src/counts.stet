@@ -4,7 +4,7 @@ import csv
 import json
 import sha256
 import ./capping { Uses }
-import ./comma_lines
+import ./csv_file
 import ./noise { Noise, Sampler, Scale }
 import ./plan { Plan, Problem }
 import ./reconcile { Measurement, NoisyState }
@@ -82,9 +82,6 @@ spec fn is_part_of(rows: Map<Cell, TrueCount>, all: Map<Cell, TrueCount>) -> Boo
   }
 }
 
-// CSV lets the last line go without an ending, but then 18250 that was cut to 18 would pass.
-pub const cut_short_message = "the last line may be cut short (if it's whole, add a line break)"
-
 fn decode_rows(source: Str) -> List<Row> {
   // Records have every column that counts do, and would be published with no cap.
   var header = csv.reader(source, ',')
@@ -98,21 +95,13 @@ fn decode_rows(source: Str) -> List<Row> {
 }
 
 fn read_rows(source: Str) -> Map<Cell, TrueCount> {
+  rows = csv_file.read(source, text => decode_rows(text))
+
+  // This comes after the rows, so that a file of the wrong kind is reported as that, and not as cut
+  // short. The line of a bad row gives nothing away, since the plan says how many rows there are.
+  csv_file.check_last_line(source)
+
   var counts = Map<Cell, TrueCount>()
-  blanked = comma_lines.make_blank(source)
-  rows = decode_rows(blanked else source) catch e {
-    fail Problem {
-      message: match e {
-        Problem(problem) => problem.message
-        csv.ParseError(problem) => "{problem}"
-        // The hint quotes the first line, which has a true count if the header is missing.
-        csv.RecordError(problem) => "{csv.RecordError { ..problem, hint: "" }}"
-      },
-    }
-  }
-
-  if not source.ends_with("\n") { fail Problem { message: cut_short_message } }
-
   for row in rows {
     cell: Cell = (row.table, row.state, row.district)
     if counts.has(cell) {

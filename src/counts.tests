@@ -1,5 +1,5 @@
 import random
-import ./samples { EmptyLine, counts_csv, plan_json, secret, with_empty_lines }
+import ./samples { EmptyLine, counts_csv, cut_short_message, plan_json, secret, with_empty_lines }
 
 fn read_counts(source: Str, plan_source: Str = plan_json) -> TrueCounts {
   parse(source, plan.parse(plan_source))

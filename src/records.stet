@@ -3,8 +3,8 @@
 import csv
 import json
 import ./capping { District, Place, Uses }
-import ./comma_lines
 import ./counts { TrueCounts }
+import ./csv_file
 import ./plan { Cap, Name, Plan, Problem }
 
 // A file's text, and its name for messages.
@@ -136,15 +136,8 @@ fn read_all(exports: [Export], plan: Plan, districts: [District]) -> Records {
 
   for at, export in exports {
     rows_before = records.rows
-    records.read(export.source) catch e {
-      fail Problem {
-        message: "{export.name}: " + match e {
-          Problem(problem) => problem.message
-          csv.ParseError(problem) => "{problem}"
-          // The hint quotes the file's text.
-          csv.RecordError(problem) => "{csv.RecordError { ..problem, hint: "" }}"
-        },
-      }
+    records.read(export.source) catch Problem(problem) {
+      fail Problem { message: "{export.name}: {problem.message}" }
     }
 
     if records.rows > rows_before
@@ -156,14 +149,16 @@ fn read_all(exports: [Export], plan: Plan, districts: [District]) -> Records {
   records
 }
 
-// Follows the rules that `csv.decode` has for the counts, but doesn't keep millions of rows, and
-// knows each one's line.
 fn Records.read(edit self, source: Str) {
   // This comes first, since a message about the row that was cut would say how many there are.
-  if not source.ends_with("\n") { fail Problem { message: counts.cut_short_message } }
+  csv_file.check_last_line(source)
+  csv_file.read(source, text => @add_rows(text))
+}
 
-  blanked = comma_lines.make_blank(source)
-  var reader = csv.named_reader(blanked else source, ',')
+// Follows the rules that `csv.decode` has for the counts, but doesn't keep millions of rows, and
+// knows each one's line.
+fn Records.add_rows(edit self, source: Str) {
+  var reader = csv.named_reader(source, ',')
   for column in csv.column_names<Row>() {
     if not reader.names.has(column) {
       fail Problem { message: "{column}: there's no column with this name, on line {reader.line}" }

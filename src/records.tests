@@ -1,6 +1,6 @@
 import random
 import sha256
-import ./samples { EmptyLine, with_empty_lines }
+import ./samples { EmptyLine, cut_short_message, with_empty_lines }
 
 const plan_json = """
   \{"name": "q1", "epsilon": 1,
@@ -91,8 +91,7 @@ test "a file that's cut inside a line is refused, without saying how long it is"
   source = header + "ann,logins,Ohio,North,30\nbob,sent,Ohio,South,12\n"
   for size in 0..source.size {
     if source[..size].ends_with("\n") { continue }
-    expect problem_in([zeros, source[..size]])
-      == "file2: the last line may be cut short (if it's whole, add a line break)"
+    expect problem_in([zeros, source[..size]]) == "file2: {cut_short_message}"
   }
 }
 
@@ -229,7 +228,7 @@ test "empty lines change nothing in the records but a message's line" (
   rows += quoted_people.map(name => ",\"{name.replace(`"`, `""`)}\",logins,Ohio,Lake,9\n")
   (source, starts) = with_empty_lines(rows, empty_lines)
   expect read([mark + source], 11) == counts_of([0, 0, 36, 0], [0, 0, 9, 0], [0, 0, 0, 0])
-  expect problem_in(["{mark}{source},,"]) == "file1: {counts.cut_short_message}"
+  expect problem_in(["{mark}{source},,"]) == "file1: {cut_short_message}"
   expect problem_in([mark + source.replace("count", "total")])
     == "file1: count: there's no column with this name, on line {starts[0]}"
 

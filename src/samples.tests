@@ -2,6 +2,7 @@
 pub const plan_json: Str = embed "../example/plan.json"
 pub const counts_csv: Str = embed "../example/counts.csv"
 pub const secret = "0123456789abcdef0123456789abcdef"
+pub const cut_short_message = "the last line may be cut short (if it's whole, add a line break)"
 
 type Commas = Int where 0 <= it <= 9
 
