@@ -3,10 +3,11 @@
 import csv
 import json
 import sha256
+import ./bad_input { BadInput }
 import ./capping { Uses }
 import ./csv_file
 import ./noise { Noise, Sampler, Scale }
-import ./plan { Plan, Problem }
+import ./plan { Plan }
 import ./reconcile { Measurement, NoisyState }
 
 // The limit on a district or a state. It leaves room for noise, and keeps every published number
@@ -59,7 +60,7 @@ pub fn parse(source: Str, plan: Plan) -> TrueCounts {
   }
 
   for cell, _ in rows {
-    fail Problem { message: "the plan doesn't have {describe(cell)}" }
+    fail BadInput { message: "the plan doesn't have {describe(cell)}" }
   }
 
   TrueCounts { plan, tables }
@@ -86,7 +87,7 @@ fn decode_rows(source: Str) -> List<Row> {
   // Records have every column that counts do, and would be published with no cap.
   var header = csv.reader(source, ',')
   if header.next() and header.row.has("person") {
-    fail Problem {
+    fail BadInput {
       message: "counts can't have a person column (give each person's uses with --records)",
     }
   }
@@ -105,7 +106,7 @@ fn read_rows(source: Str) -> Map<Cell, TrueCount> {
   for row in rows {
     cell: Cell = (row.table, row.state, row.district)
     if counts.has(cell) {
-      fail Problem { message: "there are two counts for {describe(cell)}" }
+      fail BadInput { message: "there are two counts for {describe(cell)}" }
     }
 
     counts[cell] = row.count
@@ -127,9 +128,9 @@ fn take_state(edit rows: Map<Cell, TrueCount>, table_name: Str, state: plan.Stat
 
     cell: Cell = (table_name, state.name, district)
     count = rows.swap_remove(cell)
-      else fail Problem { message: "there's no count for {describe(cell)} (write 0 for none)" }
+      else fail BadInput { message: "there's no count for {describe(cell)} (write 0 for none)" }
     total = TrueCount.of(total + count)
-      else fail Problem { message: "the state's total passes 10^15 at {describe(cell)}" }
+      else fail BadInput { message: "the state's total passes 10^15 at {describe(cell)}" }
     districts.push(count)
   }
 
@@ -165,7 +166,7 @@ fn split_by_state(counts: [Uses], states: [plan.State]) -> List<StateCounts> {
 
     districts = counts[start..start + state.districts.size]
     total = TrueCount.of(districts.sum())
-      else fail Problem { message: "a total for {json.quote(state.name)} passes 10^15" }
+      else fail BadInput { message: "a total for {json.quote(state.name)} passes 10^15" }
     split.push(StateCounts { total, districts: districts.map(count => TrueCount(count)) })
     start += districts.size
   }

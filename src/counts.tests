@@ -46,7 +46,7 @@ test "lists in the plan's order give the same counts as rows do, within the same
     == read_counts(counts_csv)
 
   _ = from_lists([[0, 0, 0, 0], [1, 0, 999_999_999_999_999, 1]], planned)
-  expect from_lists([[0, 0, 0, 0], [1, 0, 999_999_999_999_999, 2]], planned) fails Problem {
+  expect from_lists([[0, 0, 0, 0], [1, 0, 999_999_999_999_999, 2]], planned) fails BadInput {
     message: `a total for "Utah" passes 10^15`,
   }
 }
@@ -69,7 +69,7 @@ fn Layout.lines(self) -> List<Text> {
 test "a whole file is read in any layout, and one that's cut anywhere is refused" (layout: Layout) {
   source = layout.lines().join("")
   expect read_counts(source) == read_counts(counts_csv)
-  for size in 0..source.size { expect read_counts(source[..size]) fails Problem { .. } }
+  for size in 0..source.size { expect read_counts(source[..size]) fails BadInput { .. } }
 }
 
 test "what's said of a bad file doesn't depend on its counts" (
@@ -168,7 +168,7 @@ test "no two draws share a label, even in releases that differ by one count or b
 test "damaged counts are read or refused, and never crash" (position: u16, byte: u8) {
   var source = copy counts_csv.bytes
   source[Int(position) % source.size] = byte
-  _ = read_counts(source.utf8_lossy()) catch Problem(_) { return }
+  _ = read_counts(source.utf8_lossy()) catch BadInput(_) { return }
 }
 
 type RowCount = Int where 0 <= it <= 8

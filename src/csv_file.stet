@@ -1,20 +1,20 @@
 // What reading the counts and reading the records have in common.
 import csv
+import ./bad_input { BadInput }
 import ./comma_lines
-import ./plan { Problem }
 
 // Calls `read_rows` on the file's text, with its lines of only commas made blank. A mistake that
 // the CSV reader finds is reported without quoting the file, which holds true counts or people's
 // names.
 pub fn read<T: Owned>(
   source: Str,
-  read_rows: fn(Str) -> T fails Problem | csv.ParseError | csv.RecordError,
+  read_rows: fn(Str) -> T fails BadInput | csv.ParseError | csv.RecordError,
 ) -> T {
   blanked = comma_lines.make_blank(source)
   read_rows(blanked else source) catch e {
-    fail Problem {
+    fail BadInput {
       message: match e {
-        Problem(problem) => problem.message
+        BadInput(bad) => bad.message
         csv.ParseError(problem) => "{problem}"
         // The hint quotes the first line, which is a row if the header is missing.
         csv.RecordError(problem) => "{csv.RecordError { ..problem, hint: "" }}"
@@ -27,6 +27,6 @@ pub fn read<T: Owned>(
 // is apart from `read` because the records check it first, and the counts afterward.
 pub fn check_last_line(source: Str) {
   if not source.ends_with("\n") {
-    fail Problem { message: "the last line may be cut short (if it's whole, add a line break)" }
+    fail BadInput { message: "the last line may be cut short (if it's whole, add a line break)" }
   }
 }

@@ -1,3 +1,4 @@
+import ./bad_input { BadInput }
 import ./samples { counts_csv, plan_json, secret }
 
 fn request(name: Str, epsilon: Epsilon, counts_source: Str = counts_csv) -> TrueCounts {
@@ -33,7 +34,7 @@ test "a name can't be used again for another plan or other counts" {
 
 test "a plan that can't be divided costs nothing" {
   var book = Ledger.new(1)
-  expect book.publish(request("a", 0.000001), secret) fails plan.Problem { .. }
+  expect book.publish(request("a", 0.000001), secret) fails BadInput { .. }
   expect book.spent() == 0
 }
 

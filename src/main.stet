@@ -4,6 +4,7 @@ import cli
 import io
 import json
 import system
+import ./bad_input { BadInput }
 import ./counts { TrueCounts }
 import ./ledger
 import ./plan { Cost }
@@ -112,24 +113,21 @@ const min_random_bytes = 32
 // No more than this is read, so that the file can be a device that never ends.
 const max_random_bytes = 4096
 
-data BadInput { file: Text, message: Text }
+fn name_of(file: cli.File) -> Text { "{file.path().display()}" }
 
-// The message names a file itself, if one is at fault.
-data BadRecords { message: Text }
-
-fn bad_input(file: cli.File, message: Str) -> BadInput {
-  BadInput { file: "{file.path().display()}", message }
+fn mistake_in(file: cli.File, message: Str) -> BadInput {
+  BadInput { message }.in_file(name_of(file))
 }
 
 fn read_secret(file: cli.File) -> List<u8> {
   var reader = io.reader(file.path())
   if reader.fill(max_random_bytes) < min_random_bytes {
-    fail bad_input(file, "at least {min_random_bytes} random bytes are needed")
+    fail mistake_in(file, "at least {min_random_bytes} random bytes are needed")
   }
 
   // Randomness can't be verified, but a blank file is an easy mistake to catch.
   secret = copy reader.buffered().first_items(max_random_bytes)
-  if secret.all(byte => byte == secret[0]) { fail bad_input(file, "the bytes are all the same") }
+  if secret.all(byte => byte == secret[0]) { fail mistake_in(file, "the bytes are all the same") }
   secret
 }
 
@@ -144,7 +142,7 @@ fn read_exports(files: [cli.File]) -> List<Export> {
 
   var exports = List<Export>()
   for file in files {
-    exports.push(Export { name: "{file.path().display()}", source: io.read_text(file.path()) })
+    exports.push(Export { name: name_of(file), source: io.read_text(file.path()) })
   }
 
   exports
@@ -189,33 +187,31 @@ fn publish(home: Home, inputs: Inputs) -> Text {
   claim if succeeds { is_release(result, home.path, inputs) }
 
   plan_source = io.read(inputs.plan.path())
-  planned = plan.parse(plan_source) catch plan.Problem(problem) {
-    fail bad_input(inputs.plan, problem.message)
+  planned = plan.parse(plan_source) catch BadInput(bad) {
+    fail mistake_in(inputs.plan, bad.message)
   }
 
   files = if inputs.counts is some(file) { [file] } else { inputs.records }
   exports = read_exports(files)
   true_counts = if inputs.counts is some(file) {
-    counts.parse(exports[0].source, planned) catch plan.Problem(problem) {
-      fail bad_input(file, problem.message)
+    counts.parse(exports[0].source, planned) catch BadInput(bad) {
+      fail mistake_in(file, bad.message)
     }
   } else {
-    records.parse(exports, planned, inputs.rows) catch plan.Problem(problem) {
-      fail BadRecords { message: problem.message }
-    }
+    records.parse(exports, planned, inputs.rows)
   }
 
   secret = read_secret(inputs.random)
   if plan_source.contains(secret) or exports.any(export => export.source.bytes.contains(secret)) {
     kind = if inputs.counts is none { "records" } else { "counts" }
-    fail bad_input(
+    fail mistake_in(
       inputs.random,
       "these bytes are from the plan or the {kind}, so they aren't random",
     )
   }
 
-  (book, at) = storage.publish(home, true_counts, secret) catch plan.Problem(problem) {
-    fail bad_input(inputs.plan, problem.message)
+  (book, at) = storage.publish(home, true_counts, secret) catch BadInput(bad) {
+    fail mistake_in(inputs.plan, bad.message)
   }
 
   report.publication(book, at, 1)
@@ -311,8 +307,7 @@ fn main() -> u8 {
   output = run(folder, options.command) catch e {
     return match e {
       ledger.Refusal(refusal) => complain(1, "refused: {refusal.message()}")
-      BadInput(input) => complain(2, "{input.file}: {input.message}")
-      BadRecords(bad) => complain(2, bad.message)
+      BadInput(bad) => complain(2, bad.message)
       NoSuchRelease(missing) => complain(2, "no release is named {json.quote(missing.name)}")
       storage.Problem(problem) => complain(2, "{folder.display()}: {problem.message}")
       io.Error(problem) => complain(2, problem.unquoted())

@@ -1,6 +1,7 @@
 // A release's plan says what is published and at what cost. All of it is public, so the list of
 // regions comes from here: one taken from the counts would show where anybody used a service.
 import json { Json }
+import ./bad_input { BadInput }
 import ./noise { Epsilon, Scale }
 
 pub type Name = Text where not it.is_blank(), "can't be blank"
@@ -20,13 +21,11 @@ pub type States = List<State> where it.size > 0, "can't be empty"
 
 pub Plan is Json
 
-pub data Problem { message: Text }
-
 // The table takes the records that have this name in their table column.
 pub fn Table.source(self) -> Str { @from else @name }
 
 pub fn parse(source: [u8]) -> Plan {
-  plan = json.decode_strict<Plan>(source) catch e { fail Problem { message: "{e}" } }
+  plan = json.decode_strict<Plan>(source) catch e { fail BadInput { message: "{e}" } }
   check_distinct(plan.tables.map(each => each.name), "the tables")
   check_distinct(plan.states.map(state => state.name), "the states")
   for state in plan.states {
@@ -40,7 +39,7 @@ fn check_distinct(names: [Name], list: Str) {
   var seen = Set<Text>()
   for name in names {
     if seen.has(name) {
-      fail Problem { message: "{json.quote(name)} is twice among {list}" }
+      fail BadInput { message: "{json.quote(name)} is twice among {list}" }
     }
 
     seen.add(name)
@@ -70,7 +69,7 @@ pub fn Plan.scales(self) -> List<Scale> {
   shares = Epsilon.units(@epsilon.units).split_by_weights(@tables.map(each => Int(each.weight)))
     else panic("there's a table, and every weight is positive")
   if shares.find_where(share => share <= 0) is some(at) {
-    fail Problem { message: "the share of {json.quote(@tables[at].name)} is below 0.000001" }
+    fail BadInput { message: "the share of {json.quote(@tables[at].name)} is below 0.000001" }
   }
 
   List.filled_by(shares.size, i => Scale { sensitivity: 2 * @tables[i].cap, epsilon: shares[i] })

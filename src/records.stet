@@ -2,10 +2,11 @@
 // from here quotes them or says how many there are.
 import csv
 import json
+import ./bad_input { BadInput }
 import ./capping { District, Place, Uses }
 import ./counts { TrueCounts }
 import ./csv_file
-import ./plan { Cap, Name, Plan, Problem }
+import ./plan { Cap, Name, Plan }
 
 // A file's text, and its name for messages.
 pub data Export { name: Text, source: Text }
@@ -38,7 +39,7 @@ pub fn parse(exports: [Export], plan: Plan, expected_rows: Size?) -> TrueCounts 
   tables = plan.tables.map(each => {
     people = records.by_source.get(each.source()) else panic("every table's source has an entry")
     if people.is_empty() {
-      fail Problem {
+      fail BadInput {
         message: "the table {json.quote(each.name)} gets no rows (is a file missing?)",
       }
     }
@@ -47,7 +48,7 @@ pub fn parse(exports: [Export], plan: Plan, expected_rows: Size?) -> TrueCounts 
   })
 
   if expected_rows is some(rows) and rows != records.rows {
-    fail Problem { message: "the files' total of rows isn't what --rows says" }
+    fail BadInput { message: "the files' total of rows isn't what --rows says" }
   }
 
   counts.from_lists(tables, plan)
@@ -136,13 +137,10 @@ fn read_all(exports: [Export], plan: Plan, districts: [District]) -> Records {
 
   for at, export in exports {
     rows_before = records.rows
-    records.read(export.source) catch Problem(problem) {
-      fail Problem { message: "{export.name}: {problem.message}" }
-    }
-
+    records.read(export.source) catch e { fail e.in_file(export.name) }
     if records.rows > rows_before
         and exports[..at].first_where(other => other.source == export.source) is some(twin) {
-      fail Problem { message: "{export.name}: it has the same bytes as {twin.name}" }
+      fail BadInput { message: "it has the same bytes as {twin.name}" }.in_file(export.name)
     }
   }
 
@@ -161,7 +159,7 @@ fn Records.add_rows(edit self, source: Str) {
   var reader = csv.named_reader(source, ',')
   for column in csv.column_names<Row>() {
     if not reader.names.has(column) {
-      fail Problem { message: "{column}: there's no column with this name, on line {reader.line}" }
+      fail BadInput { message: "{column}: there's no column with this name, on line {reader.line}" }
     }
   }
 
@@ -190,9 +188,9 @@ fn Records.add(edit self, row: Row, line: Size) {
   }
 
   edit people = @by_source.get(row.table)
-    else fail Problem { message: "no table takes this row, on line {line}" }
+    else fail BadInput { message: "no table takes this row, on line {line}" }
   place = @places.get((row.state, row.district))
-    else fail Problem { message: "the plan doesn't have this state or district, on line {line}" }
+    else fail BadInput { message: "the plan doesn't have this state or district, on line {line}" }
   people.get_or_insert_by(row.person, () => Map()).get_or_insert(place, 0) += row.count
   @rows += 1
 }

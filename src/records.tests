@@ -210,7 +210,7 @@ test "a total of rows counts each row once, and no header or blank line" {
 test "with a total of rows, a file that's cut anywhere is refused" {
   source = zeros + "ann,logins,Ohio,North,30\nbob,sent,Ohio,South,12\n"
   expect problem_in([source], 4) == "nothing"
-  for size in 0..source.size { expect read([source[..size]], 4) fails Problem { .. } }
+  for size in 0..source.size { expect read([source[..size]], 4) fails BadInput { .. } }
 }
 
 // These would be taken for one another if a line inside a cell were skipped or emptied.
