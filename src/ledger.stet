@@ -44,7 +44,7 @@ pub fn Ledger.spent(self) -> Epsilon { @spent_by(@releases.size) }
 pub fn Ledger.find(self, name: Str) -> Size? { @releases.find_where(each => each.name == name) }
 
 // Returns the position of the release for these counts, after making and charging it if it's new.
-pub fn Ledger.publish(edit self, counts: TrueCounts, secret: [u8]) -> Size {
+pub fn Ledger.find_or_add(edit self, counts: TrueCounts, secret: [u8]) -> Size {
   spec had = old @releases
   spec is_new = every each in had { each.name != counts.plan.name }
 

@@ -37,7 +37,7 @@ claim before cli.report(error) { error.reason is not :help }
 
 // A reader has the plan and can guess at the counts or the records, so noise that any of them fixed
 // would hide nothing.
-claim before storage.publish(_, _, secret) {
+claim before storage.charge(_, _, secret) {
   (every plan.parse(source) returned _ { not source.contains(secret) })
     and (every counts.parse(source, _) returned _ { not source.bytes.contains(secret) })
     and every records.parse(exports, _, _) returned _ {
@@ -172,7 +172,7 @@ spec fn is_read_from(true_counts: TrueCounts, inputs: Inputs) -> Bool {
 
 // The output reports a release on record that has this plan's name and these counts' fingerprint.
 spec fn is_release(output: [u8], folder: Path, inputs: Inputs) -> Bool {
-  any storage.publish(home, true_counts, secret) returned (book, at) {
+  any storage.charge(home, true_counts, secret) returned (book, at) {
     home.path == folder
       and is_read_from(true_counts, inputs)
       and read_secret(inputs.random) returned secret
@@ -183,7 +183,7 @@ spec fn is_release(output: [u8], folder: Path, inputs: Inputs) -> Bool {
 }
 
 // The ledger's folder is open already, since its path may lead elsewhere once the inputs are read.
-fn publish(home: Home, inputs: Inputs) -> Text {
+fn release(home: Home, inputs: Inputs) -> Text {
   claim if succeeds { is_release(result, home.path, inputs) }
 
   plan_source = io.read(inputs.plan.path())
@@ -210,7 +210,7 @@ fn publish(home: Home, inputs: Inputs) -> Text {
     )
   }
 
-  (book, at) = storage.publish(home, true_counts, secret) catch BadInput(bad) {
+  (book, at) = storage.charge(home, true_counts, secret) catch BadInput(bad) {
     fail mistake_in(inputs.plan, bad.message)
   }
 
@@ -270,7 +270,7 @@ fn run(folder: Path, command: Command) -> Text {
       storage.create(folder, init.budget)
       ""
     }
-    :release(inputs) => publish(storage.open(folder), inputs)
+    :release(inputs) => release(storage.open(folder), inputs)
     :show(name, options) => show(folder, name, options)
     :budget => report.statement(storage.read(storage.open(folder)))
   }

@@ -105,7 +105,7 @@ pub fn read(home: Home) -> Ledger {
 }
 
 // Returns the ledger, once it's safely on disk, and the position of the release in it.
-pub fn publish(home: Home, counts: TrueCounts, secret: [u8]) -> (Ledger, Size) {
+pub fn charge(home: Home, counts: TrueCounts, secret: [u8]) -> (Ledger, Size) {
   claim if succeeds {
     (last load(home) returned (book, _) and book == result.0) or save(home, result.0) returned _
   }
@@ -126,7 +126,7 @@ pub fn publish(home: Home, counts: TrueCounts, secret: [u8]) -> (Ledger, Size) {
   _lock = home.folder.lock()
   var (book, stamp) = load(home)
   had = book.releases.size
-  at = book.publish(counts, secret)
+  at = book.find_or_add(counts, secret)
   if book.releases.size > had { save(home, book, stamp) }
   (book, at)
 }
