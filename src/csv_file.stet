@@ -3,6 +3,9 @@ import csv
 import ./bad_input { BadInput }
 import ./comma_lines
 
+// A file's text, and its name for messages.
+pub data CsvFile { name: Text, source: Text }
+
 // Calls `read_rows` on the file's text, with its lines of only commas made blank. A mistake that
 // the CSV reader finds is reported without quoting the file, which holds true counts or people's
 // names.

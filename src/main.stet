@@ -6,9 +6,10 @@ import json
 import system
 import ./bad_input { BadInput }
 import ./counts { TrueCounts }
+import ./csv_file { CsvFile }
 import ./ledger
 import ./plan { Cost }
-import ./records { Export }
+import ./records
 import ./report
 import ./rounding { Step }
 import ./storage { Home }
@@ -40,8 +41,8 @@ claim before cli.report(error) { error.reason is not :help }
 claim before storage.charge(_, _, secret) {
   (every plan.parse(source) returned _ { not source.contains(secret) })
     and (every counts.parse(source, _) returned _ { not source.bytes.contains(secret) })
-    and every records.parse(exports, _, _) returned _ {
-      every export in exports { not export.source.bytes.contains(secret) }
+    and every records.parse(files, _, _) returned _ {
+      every file in files { not file.source.bytes.contains(secret) }
     }
 }
 
@@ -108,68 +109,6 @@ Inputs is cli.Cli {
   random as "--random FILE"
 }
 
-const min_random_bytes = 32
-
-// No more than this is read, so that the file can be a device that never ends.
-const max_random_bytes = 4096
-
-fn name_of(file: cli.File) -> Text { "{file.path().display()}" }
-
-fn mistake_in(file: cli.File, message: Str) -> BadInput {
-  BadInput { message }.in_file(name_of(file))
-}
-
-fn read_secret(file: cli.File) -> List<u8> {
-  var reader = io.reader(file.path())
-  if reader.fill(max_random_bytes) < min_random_bytes {
-    fail mistake_in(file, "at least {min_random_bytes} random bytes are needed")
-  }
-
-  // Randomness can't be verified, but a blank file is an easy mistake to catch.
-  secret = copy reader.buffered().first_items(max_random_bytes)
-  if secret.all(byte => byte == secret[0]) { fail mistake_in(file, "the bytes are all the same") }
-  secret
-}
-
-spec fn is_text_of(export: Export, file: cli.File) -> Bool {
-  any io.read_text(path, _) returned source { path == file.path() and source == export.source }
-}
-
-fn read_exports(files: [cli.File]) -> List<Export> {
-  claim if succeeds {
-    result.size == files.size and every i, file in files { is_text_of(result[i], file) }
-  }
-
-  var exports = List<Export>()
-  for file in files {
-    exports.push(Export { name: name_of(file), source: io.read_text(file.path()) })
-  }
-
-  exports
-}
-
-// The counts were parsed from the files that the command line names.
-spec fn is_read_from(true_counts: TrueCounts, inputs: Inputs) -> Bool {
-  has_plan = any io.read(path, _) returned source {
-    path == inputs.plan.path() and plan.parse(source) returned true_counts.plan
-  }
-
-  has_plan
-    and if inputs.counts is some(file) {
-      any io.read_text(path, _) returned source {
-        path == file.path() and counts.parse(source, true_counts.plan) returned true_counts
-      }
-    } else {
-      any records.parse(exports, planned, rows) returned parsed {
-        planned == true_counts.plan
-          and rows == inputs.rows
-          and parsed == true_counts
-          and exports.size == inputs.records.size
-          and every i, file in inputs.records { is_text_of(exports[i], file) }
-      }
-    }
-}
-
 // The output reports a release on record that has this plan's name and these counts' fingerprint.
 spec fn is_release(output: [u8], folder: Path, inputs: Inputs) -> Bool {
   any storage.charge(home, true_counts, secret) returned (book, at) {
@@ -186,35 +125,98 @@ spec fn is_release(output: [u8], folder: Path, inputs: Inputs) -> Bool {
 fn release(home: Home, inputs: Inputs) -> Text {
   claim if succeeds { is_release(result, home.path, inputs) }
 
-  plan_source = io.read(inputs.plan.path())
-  planned = plan.parse(plan_source) catch BadInput(bad) {
-    fail mistake_in(inputs.plan, bad.message)
-  }
-
-  files = if inputs.counts is some(file) { [file] } else { inputs.records }
-  exports = read_exports(files)
-  true_counts = if inputs.counts is some(file) {
-    counts.parse(exports[0].source, planned) catch BadInput(bad) {
-      fail mistake_in(file, bad.message)
-    }
-  } else {
-    records.parse(exports, planned, inputs.rows)
-  }
-
+  contents = read_inputs(inputs)
   secret = read_secret(inputs.random)
-  if plan_source.contains(secret) or exports.any(export => export.source.bytes.contains(secret)) {
-    kind = if inputs.counts is none { "records" } else { "counts" }
-    fail mistake_in(
-      inputs.random,
-      "these bytes are from the plan or the {kind}, so they aren't random",
-    )
-  }
+  check_secret(secret, contents) catch bad { fail bad.in_file(name_of(inputs.random)) }
 
-  (book, at) = storage.charge(home, true_counts, secret) catch BadInput(bad) {
-    fail mistake_in(inputs.plan, bad.message)
+  // Only a new release divides its epsilon, so a share that's too small is found this late.
+  (book, at) = storage.charge(home, contents.true_counts, secret) catch BadInput(bad) {
+    fail bad.in_file(name_of(inputs.plan))
   }
 
   report.publication(book, at, 1)
+}
+
+// The true counts, and the bytes that they were read from. `kind` is a message's word for `files`.
+data Contents { true_counts: TrueCounts, plan_source: List<u8>, files: List<CsvFile>, kind: Text }
+
+// The counts were parsed from the files that the command line names.
+spec fn is_read_from(true_counts: TrueCounts, inputs: Inputs) -> Bool {
+  has_plan = any io.read(path, _) returned source {
+    path == inputs.plan.path() and plan.parse(source) returned true_counts.plan
+  }
+
+  has_plan
+    and if inputs.counts is some(file) {
+      any io.read_text(path, _) returned source {
+        path == file.path() and counts.parse(source, true_counts.plan) returned true_counts
+      }
+    } else {
+      any records.parse(files, planned, rows) returned parsed {
+        planned == true_counts.plan
+          and rows == inputs.rows
+          and parsed == true_counts
+          and files.size == inputs.records.size
+          and every i, file in inputs.records { is_text_of(files[i], file) }
+      }
+    }
+}
+
+spec fn is_text_of(csv: CsvFile, file: cli.File) -> Bool {
+  any io.read_text(path, _) returned source { path == file.path() and source == csv.source }
+}
+
+fn read_inputs(inputs: Inputs) -> Contents {
+  claim if succeeds { is_read_from(result.true_counts, inputs) }
+
+  plan_source = io.read(inputs.plan.path())
+  planned = plan.parse(plan_source) catch bad { fail bad.in_file(name_of(inputs.plan)) }
+  if inputs.counts is some(given) {
+    file = read_csv(given)
+    true_counts = counts.parse(file.source, planned) catch bad { fail bad.in_file(file.name) }
+    Contents { true_counts, plan_source, files: [file], kind: "counts" }
+  } else {
+    files = inputs.records.map(given => read_csv(given))
+    true_counts = records.parse(files, planned, inputs.rows)
+    Contents { true_counts, plan_source, files, kind: "records" }
+  }
+}
+
+fn read_csv(file: cli.File) -> CsvFile {
+  claim if succeeds { is_text_of(result, file) }
+
+  CsvFile { name: name_of(file), source: io.read_text(file.path()) }
+}
+
+fn name_of(file: cli.File) -> Text { "{file.path().display()}" }
+
+const min_random_bytes = 32
+
+// No more than this is read, so that the file can be a device that never ends.
+const max_random_bytes = 4096
+
+fn read_secret(file: cli.File) -> List<u8> {
+  var reader = io.reader(file.path())
+  _ = reader.fill(max_random_bytes)
+  reader.buffered().first_items(max_random_bytes)
+}
+
+// Randomness can't be verified, but these mistakes are easy to catch.
+fn check_secret(secret: [u8], contents: Contents) {
+  if secret.size < min_random_bytes {
+    fail BadInput { message: "at least {min_random_bytes} random bytes are needed" }
+  }
+
+  if secret.all(byte => byte == secret[0]) {
+    fail BadInput { message: "the bytes are all the same" }
+  }
+
+  if contents.plan_source.contains(secret)
+      or contents.files.any(file => file.source.bytes.contains(secret)) {
+    fail BadInput {
+      message: "these bytes are from the plan or the {contents.kind}, so they aren't random",
+    }
+  }
 }
 
 data NoSuchRelease { name: Text }

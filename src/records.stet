@@ -5,11 +5,8 @@ import json
 import ./bad_input { BadInput }
 import ./capping { District, Place, Uses }
 import ./counts { TrueCounts }
-import ./csv_file
+import ./csv_file { CsvFile }
 import ./plan { Cap, Name, Plan }
-
-// A file's text, and its name for messages.
-pub data Export { name: Text, source: Text }
 
 type RowCount = Int where 0 <= it <= 1_000_000_000
 
@@ -23,11 +20,11 @@ type People = Map<Text, Map<Place, Uses>>
 type Records { places: Map<(Text, Text), Place>, by_source: Map<Text, People>, rows: Int = 0 }
 
 // Returns the plan's counts, with each person capped over all of the files together.
-pub fn parse(exports: [Export], plan: Plan, expected_rows: Size?) -> TrueCounts {
+pub fn parse(files: [CsvFile], plan: Plan, expected_rows: Size?) -> TrueCounts {
   // Each table has the capped counts of the rows that it takes, under its own cap.
   claim if succeeds {
     result.plan == plan
-      and last read_all(exports) returned records
+      and last read_all(files) returned records
       and every at, each in plan.tables {
         records.by_source.get(each.source()) is some(people)
           and result.list_of(at) == capped_counts(people, each.cap, districts_of(plan))
@@ -35,7 +32,7 @@ pub fn parse(exports: [Export], plan: Plan, expected_rows: Size?) -> TrueCounts 
   }
 
   districts = districts_of(plan)
-  records = read_all(exports, plan, districts)
+  records = read_all(files, plan, districts)
   tables = plan.tables.map(each => {
     people = records.by_source.get(each.source()) else panic("every table's source has an entry")
     if people.is_empty() {
@@ -127,7 +124,7 @@ pub proof fn one_more_person(
   }
 }
 
-fn read_all(exports: [Export], plan: Plan, districts: [District]) -> Records {
+fn read_all(files: [CsvFile], plan: Plan, districts: [District]) -> Records {
   var records = Records {
     places: Map(),
     by_source: Map.of(plan.tables, each => ("{each.source()}", People())),
@@ -135,12 +132,12 @@ fn read_all(exports: [Export], plan: Plan, districts: [District]) -> Records {
 
   for place, district in districts { records.places[(district.state, district.name)] = place }
 
-  for at, export in exports {
+  for at, file in files {
     rows_before = records.rows
-    records.read(export.source) catch e { fail e.in_file(export.name) }
+    records.read(file.source) catch e { fail e.in_file(file.name) }
     if records.rows > rows_before
-        and exports[..at].first_where(other => other.source == export.source) is some(twin) {
-      fail BadInput { message: "it has the same bytes as {twin.name}" }.in_file(export.name)
+        and files[..at].first_where(other => other.source == file.source) is some(twin) {
+      fail BadInput { message: "it has the same bytes as {twin.name}" }.in_file(file.name)
     }
   }
 

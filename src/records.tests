@@ -18,7 +18,7 @@ const zeros = header + "zed,logins,Ohio,North,0\nzed,sent,Ohio,North,0\n"
 // The files are named file1, file2 and so on.
 fn read(sources: [Text], rows: Size? = none) -> TrueCounts {
   parse(
-    List.filled_by(sources.size, i => Export { name: "file{i + 1}", source: sources[i] }),
+    List.filled_by(sources.size, i => CsvFile { name: "file{i + 1}", source: sources[i] }),
     plan.parse(plan_json),
     rows,
   )
@@ -163,8 +163,8 @@ test "the counts agree with a plain model, in any order of rows and files" (
 // Returns what the program counts for the logins, under any cap.
 fn capped_logins(visits: [Visit], cap: Cap) -> List<Uses> {
   planned = plan.parse(plan_json)
-  export = Export { name: "file", source: zeros + visits.map(visit => visit.line()).join("") }
-  records = read_all([export], planned, districts_of(planned))
+  file = CsvFile { name: "file", source: zeros + visits.map(visit => visit.line()).join("") }
+  records = read_all([file], planned, districts_of(planned))
   capped_counts(records.by_source["logins"], cap, districts_of(planned))
 }
 
