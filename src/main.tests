@@ -8,22 +8,118 @@ import server/scenarios {
 import sim
 import ./samples { counts_csv, plan_json, secret }
 
-// Runs a test's commands on a machine whose ledger, in the folder book, has a budget of 1.5.
-fn with_ledger(scene: fn()) {
-  scenarios.run(main, autostart: false, () => {
-    write_file("q4", plan_json)
-    write_file("q3", plan_json.replace("q4", "q3"))
-    write_file("small", plan_json.replace("q4", "small").replace(`"epsilon": 1`, `"epsilon": 0.5`))
-    write_file("counts", counts_csv)
+// This also pins the sampler's use of its random bytes.
+const example_report: Str = embed "../example/report.json"
+
+// The first version of the program saved this, with a budget of 1.5 and the example's release.
+// Never make it again, since it stands for the ledgers that users already have.
+const first_ledger: [u8] = embed "../test/first.ledger"
+
+fn records_file(rows: Str) -> Text { "person,table,state,district,count\n{rows}\n" }
+
+// A plan for the example's four districts.
+fn plan_of(name: Str, epsilon: Int, tables: Str) -> Text {
+  "\{\"name\": \"{name}\", \"epsilon\": {epsilon}, \"tables\": [{tables}], "
+    + `"states": [{"name": "Ohio", "districts": ["North", "South"]}, `
+    + `{"name": "Utah", "districts": ["East", "West"]}]}`
+}
+
+fn with_machine(scene: fn()) { scenarios.run(main, autostart: false, scene) }
+
+// The machine has a new ledger in the folder book, and two files of random bytes.
+fn with_ledger(budget: Str, scene: fn()) {
+  with_machine(() => {
     write_file("random", secret)
     write_file("other-random", "other {secret}")
-    expect run_command("init --ledger book --budget 1.5") == CommandResult {}
+    expect run_command("init --ledger book --budget {budget}") == CommandResult {}
     scene()
   })
 }
 
-fn failure(exit_code: Int, message: Str) -> CommandResult {
-  CommandResult { exit_code, stderr: "private-counts: {message}\n" }
+// The budget is 1.5, and the example's counts go with the plans q4 and q3, which cost 1, and small.
+fn with_example(scene: fn()) {
+  with_ledger("1.5", () => {
+    write_file("q4", plan_json)
+    write_file("q3", plan_json.replace("q4", "q3"))
+    write_file("small", plan_json.replace("q4", "small").replace(`"epsilon": 1`, `"epsilon": 0.5`))
+    write_file("counts", counts_csv)
+    scene()
+  })
+}
+
+// The records of the plan q2, and the counts that they cap to.
+const both_files = "--records logins.csv --records forms.csv"
+const capped = "--counts q2.csv"
+
+// The budget is 5,000, and the plan q2 has its inputs in both forms. Its figures are pinned for the
+// random bytes in q2.key.
+fn with_records(scene: fn()) {
+  with_ledger("5000", () => {
+    write_file(
+      "q2",
+      plan_of("q2", 4, `{"name": "logins", "cap": 10, "weight": 3}, {"name": "forms", "cap": 2}`),
+    )
+    write_file("logins.csv", records_file("""
+      ann,logins,Ohio,North,70
+      ann,logins,Utah,East,20
+      bob,logins,Ohio,North,10
+      cy,logins,Ohio,South,11
+      dee,logins,Utah,East,9
+      eve,logins,Ohio,North,25
+      """))
+    write_file("forms.csv", records_file("""
+      ann,forms,Ohio,North,5
+      bob,forms,Ohio,North,1
+      dee,forms,Utah,West,2
+      """))
+    write_file(
+      "q2.csv",
+      """
+        table,state,district,count
+        logins,Ohio,North,28
+        logins,Ohio,South,10
+        logins,Utah,East,11
+        logins,Utah,West,0
+        forms,Ohio,North,3
+        forms,Ohio,South,0
+        forms,Utah,East,0
+        forms,Utah,West,2
+
+        """,
+    )
+    write_file("q2.key", "q7Vw2LxP9mZr4TbN8cYs1KdH6fJg3EuA5oRi0W")
+    scene()
+  })
+}
+
+// Like `with_records`, but the plan spring has been released, and the scene gets its report.
+fn with_spring(scene: fn(Str)) {
+  with_records(() => {
+    write_file("spring", plan_of("spring", 2, `{"name": "visits", "cap": 8}`))
+    write_file(
+      "spring.csv",
+      """
+        table,state,district,count
+        visits,Ohio,North,18285
+        visits,Ohio,South,1161
+        visits,Utah,East,374
+        visits,Utah,West,4
+
+        """,
+    )
+    write_file("spring.key", "8346c223da18065644384b91e70f3c6563b81e7a542caf1b6e149d7319b5eafc")
+    scene(run_command(release_of("spring", "--counts spring.csv", random: "spring.key")).stdout)
+  })
+}
+
+// Returns the command line for a release.
+fn release_of(
+  plan_file: Str,
+  inputs: Str = "--counts counts",
+  random: Str = "random",
+  ledger: Str = "book",
+) -> Text {
+  "release --ledger {ledger} --plan {plan_file} {inputs} --random {random}"
 }
 
 // The output of `budget`, without its white space.
@@ -31,10 +127,46 @@ fn statement() -> Text {
   run_command("budget --ledger book").stdout.words().list().join("")
 }
 
+// Runs a command, and returns each table's counts, with a state's before its districts'.
+fn published(command: Str) -> List<List<Int>> {
+  json.parse(run_command(command).stdout).at("tables").items().map(each => {
+    var numbers = List<Int>()
+    for figures in each.at("states").items() {
+      numbers.push(figures.at("state").at("count").int())
+      numbers += figures.at("districts").items().map(district => district.at("count").int())
+    }
+
+    numbers
+  })
+}
+
+fn failure(exit_code: Int, message: Str) -> CommandResult {
+  CommandResult { exit_code, stderr: "private-counts: {message}\n" }
+}
+
+fn expect_ledger_kept(work: fn()) {
+  saved = read_file_bytes("book/ledger")
+  work()
+  expect read_file_bytes("book/ledger") == saved
+}
+
+// The command prints just this message, and costs nothing.
+fn expect_refused(command: Str, message: Str, exit_code: Int = 2) {
+  expect_ledger_kept(() => { expect run_command(command) == failure(exit_code, message) })
+}
+
+// For a message that's worded by the cli library, and only has to have these words.
+fn expect_bad_option(command: Str, words: Str) {
+  expect_ledger_kept(() => {
+    ran = run_command(command)
+    expect (ran.exit_code, ran.stdout) == (2, "") and ran.stderr.contains(words)
+  })
+}
+
 const unspent = `{"budget":{"total":1.500000,"spent":0.000000,"remaining":1.500000},"releases":[]}`
 
 test "a ledger starts unspent, and can't be started again" with scenarios {
-  with_ledger(() => {
+  with_example(() => {
     expect run_command("init --ledger book --budget 9")
       == failure(2, "book: there's a ledger here already")
     expect statement() == unspent
@@ -42,7 +174,7 @@ test "a ledger starts unspent, and can't be started again" with scenarios {
 }
 
 test "a budget is a positive number of at most six places" with scenarios {
-  with_ledger(() => {
+  with_example(() => {
     for budget in ["0", "-1", "0.0000001", "lots"] {
       expect run_command("init --ledger new --budget {budget}").exit_code == 2
     }
@@ -53,7 +185,7 @@ test "a budget is a positive number of at most six places" with scenarios {
 }
 
 test "a ledger with any byte changed or cut off is refused" with scenarios {
-  with_ledger(() => {
+  with_example(() => {
     saved = read_file_bytes("book/ledger") else panic("init saved it")
     for at in 0..saved.size {
       var changed = copy saved
@@ -68,7 +200,7 @@ test "a ledger with any byte changed or cut off is refused" with scenarios {
 }
 
 test "of two inits at once, only one sets the budget" with scenarios {
-  with_ledger(
+  with_example(
     () => check_concurrent("init --ledger new --budget 1", "init --ledger new --budget 2", reads: [
       "budget --ledger new",
     ])
@@ -76,20 +208,13 @@ test "of two inits at once, only one sets the budget" with scenarios {
 }
 
 test "whatever fails, init makes a whole ledger or none" with scenarios {
-  with_ledger(() => {
+  with_example(() => {
     check_all_or_nothing("init --ledger new --budget 1", reads: ["budget --ledger new"])
   })
 }
 
-fn release_of(plan_file: Str, random_file: Str = "random") -> Text {
-  "release --ledger book --plan {plan_file} --counts counts --random {random_file}"
-}
-
-// This also pins the sampler's use of its random bytes.
-const example_report: Str = embed "../example/report.json"
-
 test "a release prints its figures, and goes on the record" with scenarios {
-  with_ledger(() => {
+  with_example(() => {
     expect run_command(release_of("q4")) == CommandResult { stdout: example_report }
     expect statement()
       == `{"budget":{"total":1.500000,"spent":1.000000,"remaining":0.500000},`
@@ -100,25 +225,20 @@ test "a release prints its figures, and goes on the record" with scenarios {
 }
 
 test "a repeat prints the same bytes, whatever has been spent since" with scenarios {
-  with_ledger(() => {
-    first = run_command(release_of("q4", "other-random"))
+  with_example(() => {
+    first = run_command(release_of("q4", random: "other-random"))
     expect first.exit_code == 0 and first.stdout != example_report
     expect run_command(release_of("small")).exit_code == 0
-    saved = read_file_bytes("book/ledger")
-    expect run_command(release_of("q4")) == first
-    expect read_file_bytes("book/ledger") == saved
+    expect_ledger_kept(() => { expect run_command(release_of("q4")) == first })
   })
 }
 
-// The first version of the program saved this, with a budget of 1.5 and the example's release.
-// Never make it again, since it stands for the ledgers that users already have.
-const first_ledger: [u8] = embed "../test/first.ledger"
-
 test "a ledger from the first version keeps its figures, its balance and its free repeats"
     with scenarios {
-  with_ledger(() => {
+  with_example(() => {
     write_file("book/ledger", first_ledger)
-    expect run_command(release_of("q4", "other-random")) == CommandResult { stdout: example_report }
+    expect run_command(release_of("q4", random: "other-random"))
+      == CommandResult { stdout: example_report }
     expect run_command(release_of("q3")).exit_code == 1
     expect run_command(release_of("small")).exit_code == 0
     expect run_command("show --ledger book 2026-q4") == CommandResult { stdout: example_report }
@@ -126,45 +246,50 @@ test "a ledger from the first version keeps its figures, its balance and its fre
 }
 
 test "a refused release prints nothing and costs nothing" with scenarios {
-  with_ledger(() => {
+  with_example(() => {
     expect run_command(release_of("q4")).exit_code == 0
-    saved = read_file_bytes("book/ledger")
-    expect run_command(release_of("q3"))
-      == failure(1, "refused: the release costs 1.000000, and only 0.500000 is left")
+    expect_refused(
+      release_of("q3"),
+      "refused: the release costs 1.000000, and only 0.500000 is left",
+      exit_code: 1,
+    )
     write_file("counts", counts_csv.replace("305", "306"))
-    expect run_command(release_of("q4"))
-      == failure(1, "refused: a release of that name was made from another plan or other counts")
-    expect read_file_bytes("book/ledger") == saved
+    expect_refused(
+      release_of("q4"),
+      "refused: a release of that name was made from another plan or other counts",
+      exit_code: 1,
+    )
   })
 }
 
 test "a mistake in an input names its file, and costs nothing" with scenarios {
-  with_ledger(() => {
+  with_example(() => {
     write_file("short", secret[..31])
     write_file("zeros", List.filled(64, u8(0)))
     write_file("thin", plan_json.replace(`"epsilon": 1`, `"epsilon": 0.000001`))
     write_file("uncapped", plan_json.replace("10", "0"))
-    expect run_command(release_of("q4", "short"))
-      == failure(2, "short: at least 32 random bytes are needed")
-    expect run_command(release_of("q4", "zeros")) == failure(2, "zeros: the bytes are all the same")
-    expect run_command(release_of("nowhere")) == failure(2, "nowhere: no such file or folder")
-    expect run_command(release_of("thin"))
-      == failure(2, `thin: the share of "forms" is below 0.000001`)
-    expect run_command(release_of("uncapped"))
-      == failure(2, `uncapped: "tables[0].cap": must be 1 to 1000000`)
+    expect_refused(release_of("q4", random: "short"), "short: at least 32 random bytes are needed")
+    expect_refused(release_of("q4", random: "zeros"), "zeros: the bytes are all the same")
+    expect_refused(release_of("nowhere"), "nowhere: no such file or folder")
+    expect_refused(release_of("thin"), `thin: the share of "forms" is below 0.000001`)
+    expect_refused(release_of("uncapped"), `uncapped: "tables[0].cap": must be 1 to 1000000`)
     write_file("counts", "table,state,district,count\n")
-    expect run_command(release_of("q4"))
-      == failure(2, `counts: there's no count for "logins" in "North", "Ohio" (write 0 for none)`)
+    expect_refused(
+      release_of("q4"),
+      `counts: there's no count for "logins" in "North", "Ohio" (write 0 for none)`,
+    )
     expect statement() == unspent
   })
 }
 
 test "the plan or the counts can't stand in for the random bytes" with scenarios {
-  with_ledger(() => {
+  with_example(() => {
     write_file("copy", plan_json)
     for file in ["q4", "copy", "counts"] {
-      expect run_command(release_of("q4", file))
-        == failure(2, "{file}: these bytes are from the plan or the counts, so they aren't random")
+      expect_refused(
+        release_of("q4", random: file),
+        "{file}: these bytes are from the plan or the counts, so they aren't random",
+      )
     }
 
     expect statement() == unspent
@@ -172,56 +297,57 @@ test "the plan or the counts can't stand in for the random bytes" with scenarios
 }
 
 test "counts that were cut off inside their last number cost nothing" with scenarios {
-  with_ledger(() => {
+  with_example(() => {
     write_file("counts", counts_csv.replace("West,0\n", "West,18"))  // It was to be 18250.
-    expect run_command(release_of("q4"))
-      == failure(2, "counts: the last line may be cut short (if it's whole, add a line break)")
+    expect_refused(
+      release_of("q4"),
+      "counts: the last line may be cut short (if it's whole, add a line break)",
+    )
     expect statement() == unspent
   })
 }
 
 test "a first line that isn't the header is never printed" with scenarios {
-  with_ledger(() => {
+  with_example(() => {
     for source in ["Ohio,North,18250\n", "logins\tOhio\tNorth\t18250\n", secret] {
       write_file("counts", source)
-      expect run_command(release_of("q4"))
-        == failure(2, "counts: table: there's no column with this name, on line 1")
+      expect_refused(release_of("q4"), "counts: table: there's no column with this name, on line 1")
     }
   })
 }
 
 test "a release whose output was lost is charged, and can be printed again" with scenarios {
-  with_ledger(() => {
+  with_example(() => {
     process = start_command(release_of("q4"))
     process.close_output()
     expect process.wait_for_exit(1m) == 3
     expect statement().contains(`"spent":1.000000`)
-    expect run_command(release_of("q4", "other-random")).stdout == example_report
+    expect run_command(release_of("q4", random: "other-random")).stdout == example_report
   })
 }
 
 test "two runs at once act as if one ran after the other" with scenarios {
   set_time_limit(120s)
   second = each(
-    release_of("q3"),                  // Only one of the two fits the budget.
-    release_of("small"),               // Both fit.
-    release_of("q4", "other-random"),  // Both have to print the same figures.
+    release_of("q3"),                          // Only one of the two fits the budget.
+    release_of("small"),                       // Both fit.
+    release_of("q4", random: "other-random"),  // Both have to print the same figures.
     "budget --ledger book",
   )
 
-  with_ledger(() => check_concurrent(release_of("q4"), second, reads: ["budget --ledger book"]))
+  with_example(() => check_concurrent(release_of("q4"), second, reads: ["budget --ledger book"]))
 }
 
 test "whatever fails, a release is on record whole or not at all" with scenarios {
   set_time_limit(120s)
-  with_ledger(() => {
+  with_example(() => {
     expect run_command(release_of("small")).exit_code == 0
     check_all_or_nothing(release_of("q4"), reads: ["budget --ledger book"])
   })
 }
 
 test "show prints an earlier release, as JSON or as CSV" with scenarios {
-  with_ledger(() => {
+  with_example(() => {
     expect run_command(release_of("q4")).exit_code == 0
     expect run_command(release_of("small")).exit_code == 0
     expect run_command("show --ledger book 2026-q4") == CommandResult { stdout: example_report }
@@ -246,7 +372,7 @@ test "show prints an earlier release, as JSON or as CSV" with scenarios {
 }
 
 test "a name with a comma or a formula is safe in a spreadsheet" with scenarios {
-  with_ledger(() => {
+  with_example(() => {
     write_file("q4", plan_json.replace("North", "Doña Ana, N").replace("South", "=1+1"))
     write_file("counts", counts_csv.replace("North", `"Doña Ana, N"`).replace("South", "=1+1"))
     expect run_command(release_of("q4")).exit_code == 0
@@ -263,7 +389,7 @@ test "a name gets a ' inside it only where another separator would start a formu
     ("North;-5", "North;-5"),
   )
 
-  with_ledger(() => {
+  with_example(() => {
     write_file("q4", plan_json.replace("North", name))
     write_file("counts", counts_csv.replace("North", "\"{name}\""))
     expect run_command(release_of("q4")).stdout.contains(name)
@@ -274,7 +400,7 @@ test "a name gets a ' inside it only where another separator would start a formu
 test "figures that were shown are still charged after a failed sync and a power cut"
     with scenarios {
   good_syncs = each(0..4)
-  with_ledger(() => {
+  with_example(() => {
     set_disk_fault(:error_after(good_syncs), optional: true)
     first = run_command(release_of("q4"))
     expect (first.exit_code == 0) == (first.stdout != "")
@@ -283,36 +409,35 @@ test "figures that were shown are still charged after a failed sync and a power 
     power_loss()
     if first.stdout != "" or shown != "" {
       expect statement().contains(`"spent":1.000000`)
-      expect run_command(release_of("q4", "other-random")).stdout == example_report
+      expect run_command(release_of("q4", random: "other-random")).stdout == example_report
     }
   })
 }
 
 test "a release never starts a missing or damaged ledger afresh" with scenarios {
-  with_ledger(() => {
+  with_example(() => {
     write_file("empty/other", "")
-    expect run_command(release_of("q4").replace("book", "empty"))
+    expect run_command(release_of("q4", ledger: "empty"))
       == failure(2, "empty: there's no ledger here (init makes one)")
     expect read_file_bytes("empty/ledger") is none
 
     var damaged = copy first_ledger
     damaged[damaged.size - 1] ^= 1
     write_file("book/ledger", damaged)
-    expect run_command(release_of("small"))
-      == failure(2, "book: the ledger is damaged, or is from a newer version")
+    expect_refused(release_of("small"), "book: the ledger is damaged, or is from a newer version")
     expect read_file_bytes("book/ledger") == damaged
   })
 }
 
 test "the first 4,096 random bytes count, and no more" with scenarios {
-  with_ledger(() => {
+  with_example(() => {
     var reports = List<Text>()
     for at in [0, 1, 32, 4095, 4096, 4097] {
       var random = List.filled_by(5000, i => u8(i % 251))
       random[at] ^= 1
       write_file("random", random)
       expect run_command("init --ledger book{at} --budget 1") == CommandResult {}
-      reports.push(run_command(release_of("q4").replace("book", "book{at}")).stdout)
+      reports.push(run_command(release_of("q4", ledger: "book{at}")).stdout)
     }
 
     expect Set.of(reports[..5]).size == 5 and reports[5] == reports[4]
@@ -376,7 +501,7 @@ type Requests = List<(NameIndex, Tenths)> where it.size <= 10
 
 test "the commands agree with a plain model" (requests: Requests) with scenarios {
   set_time_limit(120s)
-  with_ledger(() => {
+  with_example(() => {
     var model = Model {}
     for (name, cost) in requests { model.release(similar_names[name], 10 * cost) }
     model.compare(similar_names)
@@ -385,7 +510,7 @@ test "the commands agree with a plain model" (requests: Requests) with scenarios
 
 test "a long history is charged, listed and repeated in full" with scenarios {
   set_time_limit(120s)
-  with_ledger(() => {
+  with_example(() => {
     var model = Model {}
     names = List.filled_by(105, i => "q{105 - i}")
     for _ in 0..2 {
@@ -395,83 +520,6 @@ test "a long history is charged, listed and repeated in full" with scenarios {
     expect model.releases.size == 100 and model.spent() == 150
     model.compare(names)
   })
-}
-
-fn records_file(rows: Str) -> Text { "person,table,state,district,count\n{rows}\n" }
-
-// A plan for the example's four districts.
-fn plan_of(name: Str, epsilon: Int, tables: Str) -> Text {
-  "\{\"name\": \"{name}\", \"epsilon\": {epsilon}, \"tables\": [{tables}], "
-    + `"states": [{"name": "Ohio", "districts": ["North", "South"]}, `
-    + `{"name": "Utah", "districts": ["East", "West"]}]}`
-}
-
-// Runs a test's commands on a machine with the plan q2, its records in logins.csv and forms.csv,
-// and what they cap to in counts.csv. The ledger has a budget of 5,000.
-fn with_records(scene: fn()) {
-  scenarios.run(main, autostart: false, () => {
-    write_file(
-      "q2",
-      plan_of("q2", 4, `{"name": "logins", "cap": 10, "weight": 3}, {"name": "forms", "cap": 2}`),
-    )
-    write_file("logins.csv", records_file("""
-      ann,logins,Ohio,North,70
-      ann,logins,Utah,East,20
-      bob,logins,Ohio,North,10
-      cy,logins,Ohio,South,11
-      dee,logins,Utah,East,9
-      eve,logins,Ohio,North,25
-      """))
-    write_file("forms.csv", records_file("""
-      ann,forms,Ohio,North,5
-      bob,forms,Ohio,North,1
-      dee,forms,Utah,West,2
-      """))
-    write_file(
-      "counts.csv",
-      """
-        table,state,district,count
-        logins,Ohio,North,28
-        logins,Ohio,South,10
-        logins,Utah,East,11
-        logins,Utah,West,0
-        forms,Ohio,North,3
-        forms,Ohio,South,0
-        forms,Utah,East,0
-        forms,Utah,West,2
-
-        """,
-    )
-    write_file("key", "q7Vw2LxP9mZr4TbN8cYs1KdH6fJg3EuA5oRi0W")
-    write_file("other", "Hn3Xe8Bt1Qy6Ms0Dk5Zc9Gv2Pa7Lw4UfjRoIxT")
-    expect run_command("init --ledger book --budget 5000") == CommandResult {}
-    scene()
-  })
-}
-
-const both_files = "--records logins.csv --records forms.csv"
-
-fn release_from(inputs: Str, plan_file: Str = "q2", random_file: Str = "key") -> Text {
-  "release --ledger book --plan {plan_file} {inputs} --random {random_file}"
-}
-
-// Runs a release, and returns each table's counts, with a state's before its districts'.
-fn published(command: Str) -> List<List<Int>> {
-  json.parse(run_command(command).stdout).at("tables").items().map(each => {
-    var numbers = List<Int>()
-    for figures in each.at("states").items() {
-      numbers.push(figures.at("state").at("count").int())
-      numbers += figures.at("districts").items().map(district => district.at("count").int())
-    }
-
-    numbers
-  })
-}
-
-fn expect_refused(command: Str, message: Str) {
-  saved = read_file_bytes("book/ledger")
-  expect run_command(command) == failure(2, message)
-  expect read_file_bytes("book/ledger") == saved
 }
 
 // An epsilon of 2,000 leaves no noise to speak of, here and in the next test.
@@ -503,7 +551,7 @@ test "monthly files give both logins and people" with scenarios {
 
         """,
     )
-    expect published(release_from("--records jan.csv --records feb.csv", "q1"))
+    expect published(release_of("q1", "--records jan.csv --records feb.csv"))
       == [[9, 3, 6, 5, 5, 0], [3, 1, 2, 1, 1, 0]]
     expect not run_command("show --ledger book q1").stdout.contains("from")
   })
@@ -522,7 +570,7 @@ test "ties are spread over the districts by their hashes" with scenarios {
     districts = ["Ohio,North", "Ohio,South", "Utah,East", "Utah,West"]
     rows = List.filled_by(20, i => "p{i / 4 + 1},visits,{districts[i % 4]},2")
     write_file("ties.csv", records_file(rows.join("\n")))
-    expect published(release_from("--records ties.csv", "ties"))
+    expect published(release_of("ties", "--records ties.csv"))
       == [[1, 0, 1, 4, 2, 2], [13, 7, 6, 17, 10, 7]]
   })
 }
@@ -530,16 +578,15 @@ test "ties are spread over the districts by their hashes" with scenarios {
 test "records print and save just what their capped counts do, and each repeats the other"
     with scenarios {
   with_records(() => {
-    from_counts = release_from("--counts counts.csv")
     expect run_command("init --ledger twin --budget 5000") == CommandResult {}
-    printed = run_command(from_counts.replace("book", "twin"))
-    expect run_command(release_from(both_files)) == printed
-    expect published(from_counts) == [[39, 26, 13, 5, 5, 0], [2, 2, 0, 2, 1, 1]]
+    printed = run_command(release_of("q2", capped, random: "q2.key", ledger: "twin"))
+    expect run_command(release_of("q2", both_files, random: "q2.key")) == printed
+    expect published(release_of("q2", capped)) == [[39, 26, 13, 5, 5, 0], [2, 2, 0, 2, 1, 1]]
 
-    for inputs in ["--counts counts.csv", both_files, "--records forms.csv --records logins.csv"] {
-      repeat = release_from(inputs, "q2", "other")
-      expect run_command(repeat) == printed
-      expect run_command(repeat.replace("book", "twin")) == printed
+    for inputs in [capped, both_files, "--records forms.csv --records logins.csv"] {
+      for ledger in ["book", "twin"] {
+        expect run_command(release_of("q2", inputs, "other-random", ledger)) == printed
+      }
     }
 
     expect read_file_bytes("book/ledger") == read_file_bytes("twin/ledger")
@@ -548,33 +595,34 @@ test "records print and save just what their capped counts do, and each repeats 
 
 test "the ledger refuses records as it would counts" with scenarios {
   with_records(() => {
-    expect run_command(release_from(both_files)).exit_code == 0
-    saved = read_file_bytes("book/ledger")
+    expect run_command(release_of("q2", both_files)).exit_code == 0
     q2 = read_file("q2") else panic("it was written")
     write_file("dear", q2.replace("q2", "q3").replace(": 4,", ": 4997,"))
     write_file("changed", q2.replace(`"cap": 2`, `"cap": 2, "from": "forms"`))
     write_file("late.csv", records_file("fay,forms,Ohio,North,1"))
 
-    expect run_command(release_from(both_files, "dear"))
-      == failure(1, "refused: the release costs 4997.000000, and only 4996.000000 is left")
+    expect_refused(
+      release_of("dear", both_files),
+      "refused: the release costs 4997.000000, and only 4996.000000 is left",
+      exit_code: 1,
+    )
     for command in [
-      release_from(both_files, "changed"),
-      release_from("{both_files} --records late.csv"),
+      release_of("changed", both_files),
+      release_of("q2", "{both_files} --records late.csv"),
     ] {
-      expect run_command(command)
-        == failure(1, "refused: a release of that name was made from another plan or other counts")
+      expect_refused(
+        command,
+        "refused: a release of that name was made from another plan or other counts",
+        exit_code: 1,
+      )
     }
-
-    expect read_file_bytes("book/ledger") == saved
   })
 }
 
 test "a release takes either counts or records" with scenarios {
   with_records(() => {
-    for inputs in ["--counts counts.csv {both_files}", ""] {
-      ran = run_command(release_from(inputs))
-      expect (ran.exit_code, ran.stdout) == (2, "")
-      expect ran.stderr.contains("give either --counts or --records, and not both")
+    for inputs in ["{capped} {both_files}", ""] {
+      expect_bad_option(release_of("q2", inputs), "give either --counts or --records, and not both")
     }
   })
 }
@@ -584,20 +632,20 @@ test "a mistake in the records prints nothing and costs nothing" with scenarios 
     write_file("stray.csv", records_file("ann,forms,Ohio,North,5\nbob,forms,Ohio,East,1"))
     write_file("latin.csv", concat([records_file(""), [0xe9], ",forms,Ohio,North,5\n"]))
     expect_refused(
-      release_from("--records logins.csv --records stray.csv"),
+      release_of("q2", "--records logins.csv --records stray.csv"),
       "stray.csv: the plan doesn't have this state or district, on line 3",
     )
     expect_refused(
-      release_from("--records logins.csv"),
+      release_of("q2", "--records logins.csv"),
       `the table "forms" gets no rows (is a file missing?)`,
     )
     expect_refused(
-      release_from("{both_files} --records logins.csv"),
+      release_of("q2", "{both_files} --records logins.csv"),
       "logins.csv: it has the same bytes as logins.csv",
     )
-    expect_refused(release_from("{both_files} --records gone"), "gone: no such file or folder")
+    expect_refused(release_of("q2", "{both_files} --records gone"), "gone: no such file or folder")
     expect_refused(
-      release_from("{both_files} --records latin.csv"),
+      release_of("q2", "{both_files} --records latin.csv"),
       "latin.csv: it isn't UTF-8 text",
     )
   })
@@ -607,16 +655,15 @@ test "--rows has to be the records' total, and doesn't change the release" with 
   with_records(() => {
     for rows in [8, 10] {
       expect_refused(
-        release_from("{both_files} --rows {rows}"),
+        release_of("q2", "{both_files} --rows {rows}"),
         "the files' total of rows isn't what --rows says",
       )
     }
 
-    ran = run_command(release_from("--counts counts.csv --rows 8"))
-    expect (ran.exit_code, ran.stdout) == (2, "") and ran.stderr.contains("--rows needs --records")
+    expect_bad_option(release_of("q2", "{capped} --rows 8"), "--rows needs --records")
 
-    printed = run_command(release_from("{both_files} --rows 9"))
-    expect printed.exit_code == 0 and printed == run_command(release_from(both_files))
+    printed = run_command(release_of("q2", "{both_files} --rows 9"))
+    expect printed.exit_code == 0 and printed == run_command(release_of("q2", both_files))
   })
 }
 
@@ -626,7 +673,7 @@ test "no file of records can stand in for the random bytes" with scenarios {
     write_file("part", "bob,forms,Ohio,North,1\ndee,forms,Utah")
     for file in ["q2", "logins.csv", "forms.csv", "quiet.csv", "part"] {
       expect_refused(
-        release_from("{both_files} --records quiet.csv", "q2", file),
+        release_of("q2", "{both_files} --records quiet.csv", random: file),
         "{file}: these bytes are from the plan or the records, so they aren't random",
       )
     }
@@ -637,8 +684,8 @@ test "one release from records and from counts at once is charged once" with sce
   set_time_limit(120s)
   with_records(
     () => check_concurrent(
-      release_from(both_files),
-      release_from("--counts counts.csv", "q2", "other"),
+      release_of("q2", both_files),
+      release_of("q2", capped, random: "other-random"),
       reads: ["budget --ledger book"],
     )
   )
@@ -649,33 +696,13 @@ const october: Str = embed "../example/october.csv"
 const november: Str = embed "../example/november.csv"
 
 test "the example's records fit the budget that its counts leave" with scenarios {
-  with_ledger(() => {
+  with_example(() => {
     write_file("usage", usage_plan)
     write_file("october", october)
     write_file("november", november)
     expect run_command(release_of("q4")).exit_code == 0
     inputs = "--records october --records november --rows 6"
-    expect run_command(release_from(inputs, "usage", "random")).exit_code == 0
-  })
-}
-
-// Runs a test's commands on a machine whose ledger has the release spring, and passes its report.
-fn with_spring(scene: fn(Str)) {
-  with_records(() => {
-    write_file("spring", plan_of("spring", 2, `{"name": "visits", "cap": 8}`))
-    write_file(
-      "counts.csv",
-      """
-        table,state,district,count
-        visits,Ohio,North,18285
-        visits,Ohio,South,1161
-        visits,Utah,East,374
-        visits,Utah,West,4
-
-        """,
-    )
-    write_file("key", "8346c223da18065644384b91e70f3c6563b81e7a542caf1b6e149d7319b5eafc")
-    scene(run_command(release_from("--counts counts.csv", "spring")).stdout)
+    expect run_command(release_of("usage", inputs)).exit_code == 0
   })
 }
 
@@ -746,19 +773,18 @@ test "rounded districts add up, and rounded ranges hold the true counts" with sc
 
 test "rounding costs nothing, and leaves show and a repeat as they were" with scenarios {
   with_spring(printed => {
-    saved = read_file_bytes("book/ledger")
-    rounded = show_spring("--round 100")
+    var rounded = CommandResult {}
+    expect_ledger_kept(() => { rounded = show_spring("--round 100") })
     expect rounded.exit_code == 0 and rounded.stdout != printed
-    expect read_file_bytes("book/ledger") == saved
     for ran in [
       show_spring(""),
       show_spring("--round 1"),
-      run_command(release_from("--counts counts.csv", "spring", "other")),
+      run_command(release_of("spring", "--counts spring.csv", random: "other-random")),
     ] {
       expect ran == CommandResult { stdout: printed }
     }
 
-    expect run_command(release_from(both_files)).exit_code == 0
+    expect run_command(release_of("q2", both_files)).exit_code == 0
     expect show_spring("--round 100") == rounded
   })
 }
@@ -768,7 +794,7 @@ test "--round is a whole number from 1 to a million, and only for show" with sce
     var commands: List<Text> = [
       "init --ledger new --budget 1 --round 10",
       "budget --ledger book --round 10",
-      release_from("{both_files} --round 10"),
+      release_of("q2", "{both_files} --round 10"),
     ]
 
     for value in ["0", "-10", "1000001", "2.5", "1e3", "1,000", "ten", "99999999999999999999", ""] {
@@ -776,19 +802,13 @@ test "--round is a whole number from 1 to a million, and only for show" with sce
       commands.push("show --ledger book spring --csv --round {value}")
     }
 
-    saved = read_file_bytes("book/ledger")
-    for command in commands {
-      ran = run_command(command)
-      expect (ran.exit_code, ran.stdout) == (2, "") and ran.stderr.contains("--round")
-    }
-
-    expect read_file_bytes("book/ledger") == saved
+    for command in commands { expect_bad_option(command, "--round") }
   })
 }
 
 test "a release from records can be rounded, as can one from the first version" with scenarios {
   with_records(() => {
-    expect run_command(release_from(both_files)).exit_code == 0
+    expect run_command(release_of("q2", both_files, random: "q2.key")).exit_code == 0
     expect published("show --ledger book q2 --round 2")
       == [[40, 26, 14, 6, 6, 0], [2, 2, 0, 2, 2, 0]]
 
@@ -843,14 +863,14 @@ fn has_draft() -> Bool {
 test "whenever a ledger is switched, a release changes just the one whose balance it prints"
     with scenarios {
   (switch, operation) = (each(Switch.all), each(1..=45))
-  with_ledger(() => {
+  with_example(() => {
     expect run_command("init --ledger other --budget 9") == CommandResult {}
     file_details.make_symlink("book", "current")
     saved = ["book", "other"].map(folder => read_file_bytes("{folder}/ledger"))
     (ran, had_draft) = sim.pause_at_file_operation(
       operation,
       1m,
-      () => run_command(release_of("q4").replace("book", switch.given)),
+      () => run_command(release_of("q4", ledger: switch.given)),
       _ => {
         found = has_draft()
         switch.make()
@@ -881,12 +901,12 @@ test "whenever a ledger is switched, a release changes just the one whose balanc
 
 test "a ledger is reached through a link to its folder, or one to its file in that folder"
     with scenarios {
-  with_ledger(() => {
+  with_example(() => {
     file_details.make_symlink("book", "current")
     io.rename("book/ledger", "book/2026")
     file_details.make_symlink("2026", "book/ledger")
     printed = CommandResult { stdout: example_report }
-    expect run_command(release_of("q4").replace("book", "current")) == printed
+    expect run_command(release_of("q4", ledger: "current")) == printed
     expect run_command("show --ledger current 2026-q4") == printed
     expect read_file_bytes("book/2026") == first_ledger
   })
@@ -894,12 +914,11 @@ test "a ledger is reached through a link to its folder, or one to its file in th
 
 test "an option that takes a value can't be given twice, unless it's --records" with scenarios {
   with_spring(_ => {
-    saved = read_file_bytes("book/ledger")
     write_file("cut.csv", "person,table,state,district,count\n")
     var cases: List<(Text, Text)> = [
       ("--budget", "init --ledger new --budget 1 --budget 100"),
-      ("--counts", release_from("--counts gone.csv --counts counts.csv", "spring")),
-      ("--rows", release_from("--records cut.csv --rows 9 {both_files} --rows 9")),
+      ("--counts", release_of("spring", "--counts gone.csv --counts spring.csv")),
+      ("--rows", release_of("q2", "--records cut.csv --rows 9 {both_files} --rows 9")),
       ("--ledger", "--ledger new budget --ledger book"),
       ("--round", "show --ledger book spring --round=1 --round 10"),
     ]
@@ -907,8 +926,8 @@ test "an option that takes a value can't be given twice, unless it's --records" 
     // Each option of each command is also given again with the same value.
     for command in [
       "init --ledger new --budget 1",
-      release_from("--counts counts.csv", "spring"),
-      release_from("{both_files} --rows 9"),
+      release_of("spring", "--counts spring.csv"),
+      release_of("q2", "{both_files} --rows 9"),
       "show spring --ledger book --round 1",
       "budget --ledger book",
     ] {
@@ -921,10 +940,10 @@ test "an option that takes a value can't be given twice, unless it's --records" 
     }
 
     for (option, command) in cases {
-      expect run_command(command) == failure(2, "{option} was given twice (see --help)")
+      expect_refused(command, "{option} was given twice (see --help)")
     }
 
-    expect read_file_bytes("book/ledger") == saved and not io.exists("new")
+    expect not io.exists("new")
   })
 }
 
@@ -933,12 +952,12 @@ test "a flag may be given twice" with scenarios {
 }
 
 test "records can't be given as counts, even for a repeat" with scenarios {
-  with_ledger(() => {
+  with_example(() => {
     rows = counts_csv.lines()[1..].map(line => "ann,{line}").join("\n")
     write_file("uses.csv", records_file(rows))
     for _ in 0..2 {
       expect_refused(
-        release_from("--counts uses.csv", "q4", "random"),
+        release_of("q4", "--counts uses.csv"),
         "uses.csv: counts can't have a person column (give each person's uses with --records)",
       )
       expect run_command(release_of("q4")) == CommandResult { stdout: example_report }
@@ -954,7 +973,7 @@ test "lines of only commas are skipped in both kinds of file, and counted in a l
       `{"name": "autumn", "epsilon": 2, "tables": [{"name": "logins", "cap": 5}], `
         + `"states": [{"name": "Ohio", "districts": ["North", "South"]}]}`,
     )
-    write_file("key", "Zr4m8QdT1vXc6LhB9sYe3NwK7gPa2UfJ5oCi0E")
+    write_file("autumn.key", "Zr4m8QdT1vXc6LhB9sYe3NwK7gPa2UfJ5oCi0E")
     write_file(
       "a.csv",
       "\u{feff}"
@@ -994,12 +1013,12 @@ test "lines of only commas are skipped in both kinds of file, and counted in a l
         """,
     )
     for inputs in ["--records a.csv --records b.csv --rows 6", "--counts capped.csv"] {
-      expect published(release_from(inputs, "autumn")) == [[30, 23, 7]]
+      expect published(release_of("autumn", inputs, random: "autumn.key")) == [[30, 23, 7]]
     }
 
     write_file("headless.csv", ",,,,\n\nperson,table,state,district\nann,logins,Ohio,North\n")
     expect_refused(
-      release_from("--records headless.csv", "autumn"),
+      release_of("autumn", "--records headless.csv"),
       "headless.csv: count: there's no column with this name, on line 3",
     )
   })
@@ -1013,7 +1032,7 @@ test "help is printed, and exits with 3 if it's lost" with scenarios {
     ("help show", "show [options] NAME"),
   )
 
-  scenarios.run(main, autostart: false, () => {
+  with_machine(() => {
     ran = run_command(command)
     expect (ran.exit_code, ran.stderr) == (0, "")
     expect ran.stdout.starts_with("usage: private-counts {usage}\n")
@@ -1042,15 +1061,14 @@ const winter_counts = """
 
 test "a release with awkward names is made, shown, and not made again in another form"
     with scenarios {
-  scenarios.run(main, autostart: false, () => {
+  with_ledger("1", () => {
     write_file("winter", winter_plan)
     write_file("dear", winter_plan.replace("winter", "spring").replace("0.75", "0.250001"))
     write_file("winter.csv", winter_counts)
     write_file("corrected.csv", winter_counts.replace("13", "14"))
-    write_file("key", "b46cd2be7f80fe6efc23d7135d4fc0c5ccd9d48e324ee3a3d18b9ac7a9045177")
-    expect run_command("init --ledger book --budget 1") == CommandResult {}
+    write_file("winter.key", "b46cd2be7f80fe6efc23d7135d4fc0c5ccd9d48e324ee3a3d18b9ac7a9045177")
 
-    expect published(release_from("--counts winter.csv", "winter"))
+    expect published(release_of("winter", "--counts winter.csv", random: "winter.key"))
       == [[514, 431, 76, 7], [71, 58, 7, 6]]
     expect run_command("show --ledger book winter --csv --round 10").stdout == """
       \u{feff}table,state,district,count,low,high
@@ -1064,10 +1082,16 @@ test "a release with awkward names is made, shown, and not made again in another
       "forms","Ohio","Lake;'-East","0","0","40"
 
       """
-    expect run_command(release_from("--counts winter.csv", "dear"))
-      == failure(1, "refused: the release costs 0.250001, and only 0.250000 is left")
-    expect run_command(release_from("--counts corrected.csv", "winter"))
-      == failure(1, "refused: a release of that name was made from another plan or other counts")
+    expect_refused(
+      release_of("dear", "--counts winter.csv"),
+      "refused: the release costs 0.250001, and only 0.250000 is left",
+      exit_code: 1,
+    )
+    expect_refused(
+      release_of("winter", "--counts corrected.csv"),
+      "refused: a release of that name was made from another plan or other counts",
+      exit_code: 1,
+    )
     expect statement()
       == `{"budget":{"total":1.000000,"spent":0.750000,"remaining":0.250000},`
         + `"releases":[{"name":"winter","epsilon":0.750000,"tables":[`
@@ -1078,7 +1102,7 @@ test "a release with awkward names is made, shown, and not made again in another
 
 test "a cut last line is reported after a bad row of counts, and before one of records"
     with scenarios {
-  with_ledger(() => {
+  with_example(() => {
     write_file("winter", winter_plan)
     write_file(
       "cut-counts.csv",
@@ -1089,20 +1113,20 @@ test "a cut last line is reported after a bad row of counts, and before one of r
       records_file("ann,logins,Ohio,=South,many") + "ann,forms,Ohio,=South,1",
     )
     expect_refused(
-      release_from("--counts cut-counts.csv", "winter", "random"),
+      release_of("winter", "--counts cut-counts.csv"),
       "cut-counts.csv: count: must be a whole number, on line 2",
     )
     expect_refused(
-      release_from("--records cut-records.csv", "winter", "random"),
+      release_of("winter", "--records cut-records.csv"),
       "cut-records.csv: the last line may be cut short (if it's whole, add a line break)",
     )
   })
 }
 
 test "a missing folder is reported before a bad input" with scenarios {
-  with_ledger(
+  with_example(
     () => expect_refused(
-      release_of("nowhere").replace("book", "new"),
+      release_of("nowhere", ledger: "new"),
       "new: there's no ledger here (init makes one)",
     )
   )
