@@ -1,33 +1,30 @@
 // These tests run the real main, and the real sampler, on a simulated machine.
 import csv
-import file_details
 import server/scenarios {
-  CommandResult, check_all_or_nothing, check_concurrent, read_file_bytes, run_command, write_file,
-  start_command, power_loss, set_disk_fault, read_file,
+  CommandResult, read_file, read_file_bytes, run_command, start_command, write_file,
 }
-import sim
 import ./samples { counts_csv, plan_json, secret }
 
 // This also pins the sampler's use of its random bytes.
-const example_report: Str = embed "../example/report.json"
+pub const example_report: Str = embed "../example/report.json"
 
 // The first version of the program saved this, with a budget of 1.5 and the example's release.
 // Never make it again, since it stands for the ledgers that users already have.
-const first_ledger: [u8] = embed "../test/first.ledger"
+pub const first_ledger: [u8] = embed "../test/first.ledger"
 
-fn records_file(rows: Str) -> Text { "person,table,state,district,count\n{rows}\n" }
+pub fn records_file(rows: Str) -> Text { "person,table,state,district,count\n{rows}\n" }
 
 // A plan for the example's four districts.
-fn plan_of(name: Str, epsilon: Int, tables: Str) -> Text {
+pub fn plan_of(name: Str, epsilon: Int, tables: Str) -> Text {
   "\{\"name\": \"{name}\", \"epsilon\": {epsilon}, \"tables\": [{tables}], "
     + `"states": [{"name": "Ohio", "districts": ["North", "South"]}, `
     + `{"name": "Utah", "districts": ["East", "West"]}]}`
 }
 
-fn with_machine(scene: fn()) { scenarios.run(main, autostart: false, scene) }
+pub fn with_machine(scene: fn()) { scenarios.run(main, autostart: false, scene) }
 
 // The machine has a new ledger in the folder book, and two files of random bytes.
-fn with_ledger(budget: Str, scene: fn()) {
+pub fn with_ledger(budget: Str, scene: fn()) {
   with_machine(() => {
     write_file("random", secret)
     write_file("other-random", "other {secret}")
@@ -37,7 +34,7 @@ fn with_ledger(budget: Str, scene: fn()) {
 }
 
 // The budget is 1.5, and the example's counts go with the plans q4 and q3, which cost 1, and small.
-fn with_example(scene: fn()) {
+pub fn with_example(scene: fn()) {
   with_ledger("1.5", () => {
     write_file("q4", plan_json)
     write_file("q3", plan_json.replace("q4", "q3"))
@@ -48,12 +45,12 @@ fn with_example(scene: fn()) {
 }
 
 // The records of the plan q2, and the counts that they cap to.
-const both_files = "--records logins.csv --records forms.csv"
-const capped = "--counts q2.csv"
+pub const both_files = "--records logins.csv --records forms.csv"
+pub const capped = "--counts q2.csv"
 
 // The budget is 5,000, and the plan q2 has its inputs in both forms. Its figures are pinned for the
 // random bytes in q2.key.
-fn with_records(scene: fn()) {
+pub fn with_records(scene: fn()) {
   with_ledger("5000", () => {
     write_file(
       "q2",
@@ -93,7 +90,7 @@ fn with_records(scene: fn()) {
 }
 
 // Like `with_records`, but the plan spring has been released, and the scene gets its report.
-fn with_spring(scene: fn(Str)) {
+pub fn with_spring(scene: fn(Str)) {
   with_records(() => {
     write_file("spring", plan_of("spring", 2, `{"name": "visits", "cap": 8}`))
     write_file(
@@ -113,7 +110,7 @@ fn with_spring(scene: fn(Str)) {
 }
 
 // Returns the command line for a release.
-fn release_of(
+pub fn release_of(
   plan_file: Str,
   inputs: Str = "--counts counts",
   random: Str = "random",
@@ -123,12 +120,12 @@ fn release_of(
 }
 
 // The output of `budget`, without its white space.
-fn statement() -> Text {
+pub fn statement() -> Text {
   run_command("budget --ledger book").stdout.words().list().join("")
 }
 
 // Runs a command, and returns each table's counts, with a state's before its districts'.
-fn published(command: Str) -> List<List<Int>> {
+pub fn published(command: Str) -> List<List<Int>> {
   json.parse(run_command(command).stdout).at("tables").items().map(each => {
     var numbers = List<Int>()
     for figures in each.at("states").items() {
@@ -140,127 +137,31 @@ fn published(command: Str) -> List<List<Int>> {
   })
 }
 
-fn failure(exit_code: Int, message: Str) -> CommandResult {
+pub fn failure(exit_code: Int, message: Str) -> CommandResult {
   CommandResult { exit_code, stderr: "private-counts: {message}\n" }
 }
 
-fn expect_ledger_kept(work: fn()) {
+pub fn expect_ledger_kept(work: fn()) {
   saved = read_file_bytes("book/ledger")
   work()
   expect read_file_bytes("book/ledger") == saved
 }
 
 // The command prints just this message, and costs nothing.
-fn expect_refused(command: Str, message: Str, exit_code: Int = 2) {
+pub fn expect_refused(command: Str, message: Str, exit_code: Int = 2) {
   expect_ledger_kept(() => { expect run_command(command) == failure(exit_code, message) })
 }
 
 // For a message that's worded by the cli library, and only has to have these words.
-fn expect_bad_option(command: Str, words: Str) {
+pub fn expect_bad_option(command: Str, words: Str) {
   expect_ledger_kept(() => {
     ran = run_command(command)
     expect (ran.exit_code, ran.stdout) == (2, "") and ran.stderr.contains(words)
   })
 }
 
-const unspent = `{"budget":{"total":1.500000,"spent":0.000000,"remaining":1.500000},"releases":[]}`
-
-test "a ledger starts unspent, and can't be started again" with scenarios {
-  with_example(() => {
-    expect run_command("init --ledger book --budget 9")
-      == failure(2, "book: there's a ledger here already")
-    expect statement() == unspent
-  })
-}
-
-test "a budget is a positive number of at most six places" with scenarios {
-  with_example(() => {
-    for budget in ["0", "-1", "0.0000001", "lots"] {
-      expect run_command("init --ledger new --budget {budget}").exit_code == 2
-    }
-
-    expect run_command("budget --ledger new")
-      == failure(2, "new: there's no ledger here (init makes one)")
-  })
-}
-
-test "a ledger with any byte changed or cut off is refused" with scenarios {
-  with_example(() => {
-    saved = read_file_bytes("book/ledger") else panic("init saved it")
-    for at in 0..saved.size {
-      var changed = copy saved
-      changed[at] ^= 1
-      for damaged in [changed, copy saved[..at]] {
-        write_file("book/ledger", damaged)
-        expect run_command("budget --ledger book")
-          == failure(2, "book: the ledger is damaged, or is from a newer version")
-      }
-    }
-  })
-}
-
-test "of two inits at once, only one sets the budget" with scenarios {
-  with_example(
-    () => check_concurrent("init --ledger new --budget 1", "init --ledger new --budget 2", reads: [
-      "budget --ledger new",
-    ])
-  )
-}
-
-test "whatever fails, init makes a whole ledger or none" with scenarios {
-  with_example(() => {
-    check_all_or_nothing("init --ledger new --budget 1", reads: ["budget --ledger new"])
-  })
-}
-
-test "a release prints its figures, and goes on the record" with scenarios {
-  with_example(() => {
-    expect run_command(release_of("q4")) == CommandResult { stdout: example_report }
-    expect statement()
-      == `{"budget":{"total":1.500000,"spent":1.000000,"remaining":0.500000},`
-        + `"releases":[{"name":"2026-q4","epsilon":1.000000,"tables":[`
-        + `{"name":"logins","cap":10,"epsilon":0.750000},`
-        + `{"name":"forms","cap":2,"epsilon":0.250000}]}]}`
-  })
-}
-
-test "a repeat prints the same bytes, whatever has been spent since" with scenarios {
-  with_example(() => {
-    first = run_command(release_of("q4", random: "other-random"))
-    expect first.exit_code == 0 and first.stdout != example_report
-    expect run_command(release_of("small")).exit_code == 0
-    expect_ledger_kept(() => { expect run_command(release_of("q4")) == first })
-  })
-}
-
-test "a ledger from the first version keeps its figures, its balance and its free repeats"
-    with scenarios {
-  with_example(() => {
-    write_file("book/ledger", first_ledger)
-    expect run_command(release_of("q4", random: "other-random"))
-      == CommandResult { stdout: example_report }
-    expect run_command(release_of("q3")).exit_code == 1
-    expect run_command(release_of("small")).exit_code == 0
-    expect run_command("show --ledger book 2026-q4") == CommandResult { stdout: example_report }
-  })
-}
-
-test "a refused release prints nothing and costs nothing" with scenarios {
-  with_example(() => {
-    expect run_command(release_of("q4")).exit_code == 0
-    expect_refused(
-      release_of("q3"),
-      "refused: the release costs 1.000000, and only 0.500000 is left",
-      exit_code: 1,
-    )
-    write_file("counts", counts_csv.replace("305", "306"))
-    expect_refused(
-      release_of("q4"),
-      "refused: a release of that name was made from another plan or other counts",
-      exit_code: 1,
-    )
-  })
-}
+pub const unspent =
+  `{"budget":{"total":1.500000,"spent":0.000000,"remaining":1.500000},"releases":[]}`
 
 test "a mistake in an input names its file, and costs nothing" with scenarios {
   with_example(() => {
@@ -316,36 +217,6 @@ test "a first line that isn't the header is never printed" with scenarios {
   })
 }
 
-test "a release whose output was lost is charged, and can be printed again" with scenarios {
-  with_example(() => {
-    process = start_command(release_of("q4"))
-    process.close_output()
-    expect process.wait_for_exit(1m) == 3
-    expect statement().contains(`"spent":1.000000`)
-    expect run_command(release_of("q4", random: "other-random")).stdout == example_report
-  })
-}
-
-test "two runs at once act as if one ran after the other" with scenarios {
-  set_time_limit(120s)
-  second = each(
-    release_of("q3"),                          // Only one of the two fits the budget.
-    release_of("small"),                       // Both fit.
-    release_of("q4", random: "other-random"),  // Both have to print the same figures.
-    "budget --ledger book",
-  )
-
-  with_example(() => check_concurrent(release_of("q4"), second, reads: ["budget --ledger book"]))
-}
-
-test "whatever fails, a release is on record whole or not at all" with scenarios {
-  set_time_limit(120s)
-  with_example(() => {
-    expect run_command(release_of("small")).exit_code == 0
-    check_all_or_nothing(release_of("q4"), reads: ["budget --ledger book"])
-  })
-}
-
 test "show prints an earlier release, as JSON or as CSV" with scenarios {
   with_example(() => {
     expect run_command(release_of("q4")).exit_code == 0
@@ -397,38 +268,6 @@ test "a name gets a ' inside it only where another separator would start a formu
   })
 }
 
-test "figures that were shown are still charged after a failed sync and a power cut"
-    with scenarios {
-  good_syncs = each(0..4)
-  with_example(() => {
-    set_disk_fault(:error_after(good_syncs), optional: true)
-    first = run_command(release_of("q4"))
-    expect (first.exit_code == 0) == (first.stdout != "")
-    set_disk_fault(:ok)
-    shown = run_command("show --ledger book 2026-q4").stdout
-    power_loss()
-    if first.stdout != "" or shown != "" {
-      expect statement().contains(`"spent":1.000000`)
-      expect run_command(release_of("q4", random: "other-random")).stdout == example_report
-    }
-  })
-}
-
-test "a release never starts a missing or damaged ledger afresh" with scenarios {
-  with_example(() => {
-    write_file("empty/other", "")
-    expect run_command(release_of("q4", ledger: "empty"))
-      == failure(2, "empty: there's no ledger here (init makes one)")
-    expect read_file_bytes("empty/ledger") is none
-
-    var damaged = copy first_ledger
-    damaged[damaged.size - 1] ^= 1
-    write_file("book/ledger", damaged)
-    expect_refused(release_of("small"), "book: the ledger is damaged, or is from a newer version")
-    expect read_file_bytes("book/ledger") == damaged
-  })
-}
-
 test "the first 4,096 random bytes count, and no more" with scenarios {
   with_example(() => {
     var reports = List<Text>()
@@ -441,84 +280,6 @@ test "the first 4,096 random bytes count, and no more" with scenarios {
     }
 
     expect Set.of(reports[..5]).size == 5 and reports[5] == reports[4]
-  })
-}
-
-// A plain model of the ledger in the folder book. Its amounts are in hundredths.
-data ModelRelease { name: Text, cost: Int, report: Text }
-type Model { releases: List<ModelRelease> = [] }
-
-fn hundredths(amount: Int) -> Text { "{amount / 100}.{(amount % 100).zero_pad(2)}0000" }
-
-fn balance_of(spent: Int) -> Text {
-  `"budget":{"total":1.500000,`
-    + "\"spent\":{hundredths(spent)},\"remaining\":{hundredths(150 - spent)}}"
-}
-
-fn Model.spent(self) -> Int { @releases.sum(each => each.cost) }
-
-// Runs a release, with random bytes that differ from those of any earlier one that was made.
-fn Model.release(edit self, name: Str, cost: Int) {
-  write_file("plan", plan_json.replace("2026-q4", name).replace(": 1,", ": {hundredths(cost)},"))
-  write_file("random", "{secret}{@releases.size}")
-  ran = run_command(release_of("plan"))
-  if @releases.first_where(each => each.name == name) is some(earlier) {
-    expect (ran.exit_code, ran.stdout)
-      == if earlier.cost == cost { (0, earlier.report) } else { (1, "") }
-  } else if @spent() + cost > 150 {
-    expect (ran.exit_code, ran.stdout) == (1, "")
-  } else {
-    heading = "\{\"name\":\"{name}\",\"epsilon\":{hundredths(cost)},{balance_of(@spent() + cost)}"
-    expect ran.exit_code == 0 and ran.stdout.words().list().join("").starts_with(heading)
-    @releases.push(ModelRelease { name, cost, report: ran.stdout })
-  }
-}
-
-// Compares `budget`, and `show` for each of the names, with the model.
-fn Model.compare(self, names: [Text]) {
-  expect statement().starts_with("\{{balance_of(@spent())},")
-  printed = json.parse(statement())
-  expect printed.at("releases")
-      .items()
-      .map(each => (each.at("name").text() + "", each.at("epsilon").decimal(0, 150, 2)))
-    == @releases.map(each => (each.name, each.cost))
-
-  for name in names {
-    expect run_command("show --ledger book {name}")
-      == match @releases.first_where(each => each.name == name) {
-        some(made) => CommandResult { stdout: made.report }
-        none => failure(2, "no release is named \"{name}\"")
-      }
-  }
-}
-
-// These are alike, so that a careless comparison would mix them up.
-const similar_names: List<Text> = ["q", "Q", "q1", "q10", "1q", "é"]
-
-type NameIndex = Int where 0 <= it < 6
-type Tenths = Int where 1 <= it <= 8
-type Requests = List<(NameIndex, Tenths)> where it.size <= 10
-
-test "the commands agree with a plain model" (requests: Requests) with scenarios {
-  set_time_limit(120s)
-  with_example(() => {
-    var model = Model {}
-    for (name, cost) in requests { model.release(similar_names[name], 10 * cost) }
-    model.compare(similar_names)
-  })
-}
-
-test "a long history is charged, listed and repeated in full" with scenarios {
-  set_time_limit(120s)
-  with_example(() => {
-    var model = Model {}
-    names = List.filled_by(105, i => "q{105 - i}")
-    for _ in 0..2 {
-      for i, name in names { model.release(name, 1 + i % 2) }
-    }
-
-    expect model.releases.size == 100 and model.spent() == 150
-    model.compare(names)
   })
 }
 
@@ -680,17 +441,6 @@ test "no file of records can stand in for the random bytes" with scenarios {
   })
 }
 
-test "one release from records and from counts at once is charged once" with scenarios {
-  set_time_limit(120s)
-  with_records(
-    () => check_concurrent(
-      release_of("q2", both_files),
-      release_of("q2", capped, random: "other-random"),
-      reads: ["budget --ledger book"],
-    )
-  )
-}
-
 const usage_plan: Str = embed "../example/usage-plan.json"
 const october: Str = embed "../example/october.csv"
 const november: Str = embed "../example/november.csv"
@@ -815,100 +565,6 @@ test "a release from records can be rounded, as can one from the first version" 
     write_file("book/ledger", first_ledger)
     expect published("show --ledger book 2026-q4 --round 100")
       == [[27600, 18300, 9300, 3100, 3100, 0], [3100, 2200, 900, 300, 300, 0]]
-  })
-}
-
-// What someone might do to the ledger in the folder book while a run uses it. There's a link to it,
-// current, and a second ledger in the folder other. `given` is the run's --ledger, and `own` and
-// `other` are the folders that the two ledgers are in afterward.
-table Switch     | given: Str | own: Str | other: Str | is_of_file: Bool {
-  repoint_link   | "current"  | "book"   | "other"    | false
-  replace_target | "current"  | "old"    | "book"     | false
-  replace_folder | "book"     | "old"    | "book"     | false
-  move_folder    | "book"     | "old"    | "other"    | false
-  replace_file   | "book"     | "old"    | "book"     | true
-  move_file      | "book"     | "old"    | "other"    | true
-  copy_over_file | "book"     | "old"    | "book"     | true
-}
-
-fn Switch.make(self) {
-  match self {
-    :repoint_link => {
-      io.remove("current")
-      file_details.make_symlink("other", "current")
-    }
-    :replace_target | :replace_folder | :move_folder => {
-      io.rename("book", "old")
-      if @other == "book" { io.rename("other", "book") }
-    }
-    :replace_file | :move_file => {
-      io.make_folders("old")
-      io.rename("book/ledger", "old/ledger")
-      if @other == "book" { io.rename("other/ledger", "book/ledger") }
-    }
-    :copy_over_file => {
-      write_file("old/ledger", io.read("book/ledger"))
-      file = io.open_to_write("book/ledger")
-      file.resize(0)
-      file.add(io.read("other/ledger"))
-    }
-  }
-}
-
-// A run has written its new ledger in the folder book, and has yet to rename it.
-fn has_draft() -> Bool {
-  io.list("book").any(each => each.name != "ledger" and each.stat.size > 0)
-}
-
-test "whenever a ledger is switched, a release changes just the one whose balance it prints"
-    with scenarios {
-  (switch, operation) = (each(Switch.all), each(1..=45))
-  with_example(() => {
-    expect run_command("init --ledger other --budget 9") == CommandResult {}
-    file_details.make_symlink("book", "current")
-    saved = ["book", "other"].map(folder => read_file_bytes("{folder}/ledger"))
-    (ran, had_draft) = sim.pause_at_file_operation(
-      operation,
-      1m,
-      () => run_command(release_of("q4", ledger: switch.given)),
-      _ => {
-        found = has_draft()
-        switch.make()
-        found
-      },
-    )
-
-    if had_draft is none { return }
-    expect operation < 45  // So no operation was left out.
-
-    // A rename can't be made to depend on what it replaces, so a file's last moment is unguarded.
-    if switch.is_of_file and had_draft == true { return }
-
-    charged = ["1.5", "9.0"].find_where(budget => ran.stdout.contains("\"total\": {budget}"))
-    if charged is none { expect (ran.exit_code, ran.stdout) == (2, "") }
-
-    // The folder's opened first.
-    if operation > 1 and not switch.is_of_file { expect charged == 0 }
-    for at, folder in [switch.own, switch.other] {
-      if charged == at {
-        expect run_command("show --ledger {folder} 2026-q4") == ran
-      } else {
-        expect read_file_bytes("{folder}/ledger") == saved[at]
-      }
-    }
-  })
-}
-
-test "a ledger is reached through a link to its folder, or one to its file in that folder"
-    with scenarios {
-  with_example(() => {
-    file_details.make_symlink("book", "current")
-    io.rename("book/ledger", "book/2026")
-    file_details.make_symlink("2026", "book/ledger")
-    printed = CommandResult { stdout: example_report }
-    expect run_command(release_of("q4", ledger: "current")) == printed
-    expect run_command("show --ledger current 2026-q4") == printed
-    expect read_file_bytes("book/2026") == first_ledger
   })
 }
 
@@ -1121,13 +777,4 @@ test "a cut last line is reported after a bad row of counts, and before one of r
       "cut-records.csv: the last line may be cut short (if it's whole, add a line break)",
     )
   })
-}
-
-test "a missing folder is reported before a bad input" with scenarios {
-  with_example(
-    () => expect_refused(
-      release_of("nowhere", ledger: "new"),
-      "new: there's no ledger here (init makes one)",
-    )
-  )
 }
