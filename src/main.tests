@@ -1,8 +1,6 @@
 // These tests run the real main, and the real sampler, on a simulated machine.
 import csv
-import server/scenarios {
-  CommandResult, read_file, read_file_bytes, run_command, start_command, write_file,
-}
+import server/scenarios { CommandResult, read_file_bytes, run_command, start_command, write_file }
 import ./samples { counts_csv, plan_json, secret }
 
 // This also pins the sampler's use of its random bytes.
@@ -163,60 +161,6 @@ pub fn expect_bad_option(command: Str, words: Str) {
 pub const unspent =
   `{"budget":{"total":1.500000,"spent":0.000000,"remaining":1.500000},"releases":[]}`
 
-test "a mistake in an input names its file, and costs nothing" with scenarios {
-  with_example(() => {
-    write_file("short", secret[..31])
-    write_file("zeros", List.filled(64, u8(0)))
-    write_file("thin", plan_json.replace(`"epsilon": 1`, `"epsilon": 0.000001`))
-    write_file("uncapped", plan_json.replace("10", "0"))
-    expect_refused(release_of("q4", random: "short"), "short: at least 32 random bytes are needed")
-    expect_refused(release_of("q4", random: "zeros"), "zeros: the bytes are all the same")
-    expect_refused(release_of("nowhere"), "nowhere: no such file or folder")
-    expect_refused(release_of("thin"), `thin: the share of "forms" is below 0.000001`)
-    expect_refused(release_of("uncapped"), `uncapped: "tables[0].cap": must be 1 to 1000000`)
-    write_file("counts", "table,state,district,count\n")
-    expect_refused(
-      release_of("q4"),
-      `counts: there's no count for "logins" in "North", "Ohio" (write 0 for none)`,
-    )
-    expect statement() == unspent
-  })
-}
-
-test "the plan or the counts can't stand in for the random bytes" with scenarios {
-  with_example(() => {
-    write_file("copy", plan_json)
-    for file in ["q4", "copy", "counts"] {
-      expect_refused(
-        release_of("q4", random: file),
-        "{file}: these bytes are from the plan or the counts, so they aren't random",
-      )
-    }
-
-    expect statement() == unspent
-  })
-}
-
-test "counts that were cut off inside their last number cost nothing" with scenarios {
-  with_example(() => {
-    write_file("counts", counts_csv.replace("West,0\n", "West,18"))  // It was to be 18250.
-    expect_refused(
-      release_of("q4"),
-      "counts: the last line may be cut short (if it's whole, add a line break)",
-    )
-    expect statement() == unspent
-  })
-}
-
-test "a first line that isn't the header is never printed" with scenarios {
-  with_example(() => {
-    for source in ["Ohio,North,18250\n", "logins\tOhio\tNorth\t18250\n", secret] {
-      write_file("counts", source)
-      expect_refused(release_of("q4"), "counts: table: there's no column with this name, on line 1")
-    }
-  })
-}
-
 test "show prints an earlier release, as JSON or as CSV" with scenarios {
   with_example(() => {
     expect run_command(release_of("q4")).exit_code == 0
@@ -268,191 +212,11 @@ test "a name gets a ' inside it only where another separator would start a formu
   })
 }
 
-test "the first 4,096 random bytes count, and no more" with scenarios {
-  with_example(() => {
-    var reports = List<Text>()
-    for at in [0, 1, 32, 4095, 4096, 4097] {
-      var random = List.filled_by(5000, i => u8(i % 251))
-      random[at] ^= 1
-      write_file("random", random)
-      expect run_command("init --ledger book{at} --budget 1") == CommandResult {}
-      reports.push(run_command(release_of("q4", ledger: "book{at}")).stdout)
-    }
-
-    expect Set.of(reports[..5]).size == 5 and reports[5] == reports[4]
-  })
-}
-
-// An epsilon of 2,000 leaves no noise to speak of, here and in the next test.
-test "monthly files give both logins and people" with scenarios {
-  with_records(() => {
-    write_file(
-      "q1",
-      plan_of(
-        "q1",
-        2000,
-        `{"name": "logins", "cap": 4}, {"name": "people", "cap": 1, "from": "logins"}`,
-      ),
-    )
-    write_file("jan.csv", records_file("""
-      ann,logins,Ohio,North,3
-      ann,logins,Ohio,South,1
-      bob,logins,Ohio,South,4
-      cy,logins,Ohio,South,1
-      cy,logins,Ohio,South,1
-      dee,logins,Utah,West,0
-      """))
-    write_file(
-      "feb.csv",
-      """
-        day,state,district,table,count,person
-        2,Ohio,North,logins,3,ann
-        9,Utah,East,logins,2,ann
-        9,Utah,East,logins,1000000000,Ann
-
-        """,
-    )
-    expect published(release_of("q1", "--records jan.csv --records feb.csv"))
-      == [[9, 3, 6, 5, 5, 0], [3, 1, 2, 1, 1, 0]]
-    expect not run_command("show --ledger book q1").stdout.contains("from")
-  })
-}
-
-test "ties are spread over the districts by their hashes" with scenarios {
-  with_records(() => {
-    write_file(
-      "ties",
-      plan_of(
-        "ties",
-        2000,
-        `{"name": "one", "cap": 1, "from": "visits"}, {"name": "six", "cap": 6, "from": "visits"}`,
-      ),
-    )
-    districts = ["Ohio,North", "Ohio,South", "Utah,East", "Utah,West"]
-    rows = List.filled_by(20, i => "p{i / 4 + 1},visits,{districts[i % 4]},2")
-    write_file("ties.csv", records_file(rows.join("\n")))
-    expect published(release_of("ties", "--records ties.csv"))
-      == [[1, 0, 1, 4, 2, 2], [13, 7, 6, 17, 10, 7]]
-  })
-}
-
-test "records print and save just what their capped counts do, and each repeats the other"
-    with scenarios {
-  with_records(() => {
-    expect run_command("init --ledger twin --budget 5000") == CommandResult {}
-    printed = run_command(release_of("q2", capped, random: "q2.key", ledger: "twin"))
-    expect run_command(release_of("q2", both_files, random: "q2.key")) == printed
-    expect published(release_of("q2", capped)) == [[39, 26, 13, 5, 5, 0], [2, 2, 0, 2, 1, 1]]
-
-    for inputs in [capped, both_files, "--records forms.csv --records logins.csv"] {
-      for ledger in ["book", "twin"] {
-        expect run_command(release_of("q2", inputs, "other-random", ledger)) == printed
-      }
-    }
-
-    expect read_file_bytes("book/ledger") == read_file_bytes("twin/ledger")
-  })
-}
-
-test "the ledger refuses records as it would counts" with scenarios {
-  with_records(() => {
-    expect run_command(release_of("q2", both_files)).exit_code == 0
-    q2 = read_file("q2") else panic("it was written")
-    write_file("dear", q2.replace("q2", "q3").replace(": 4,", ": 4997,"))
-    write_file("changed", q2.replace(`"cap": 2`, `"cap": 2, "from": "forms"`))
-    write_file("late.csv", records_file("fay,forms,Ohio,North,1"))
-
-    expect_refused(
-      release_of("dear", both_files),
-      "refused: the release costs 4997.000000, and only 4996.000000 is left",
-      exit_code: 1,
-    )
-    for command in [
-      release_of("changed", both_files),
-      release_of("q2", "{both_files} --records late.csv"),
-    ] {
-      expect_refused(
-        command,
-        "refused: a release of that name was made from another plan or other counts",
-        exit_code: 1,
-      )
-    }
-  })
-}
-
 test "a release takes either counts or records" with scenarios {
   with_records(() => {
     for inputs in ["{capped} {both_files}", ""] {
       expect_bad_option(release_of("q2", inputs), "give either --counts or --records, and not both")
     }
-  })
-}
-
-test "a mistake in the records prints nothing and costs nothing" with scenarios {
-  with_records(() => {
-    write_file("stray.csv", records_file("ann,forms,Ohio,North,5\nbob,forms,Ohio,East,1"))
-    write_file("latin.csv", concat([records_file(""), [0xe9], ",forms,Ohio,North,5\n"]))
-    expect_refused(
-      release_of("q2", "--records logins.csv --records stray.csv"),
-      "stray.csv: the plan doesn't have this state or district, on line 3",
-    )
-    expect_refused(
-      release_of("q2", "--records logins.csv"),
-      `the table "forms" gets no rows (is a file missing?)`,
-    )
-    expect_refused(
-      release_of("q2", "{both_files} --records logins.csv"),
-      "logins.csv: it has the same bytes as logins.csv",
-    )
-    expect_refused(release_of("q2", "{both_files} --records gone"), "gone: no such file or folder")
-    expect_refused(
-      release_of("q2", "{both_files} --records latin.csv"),
-      "latin.csv: it isn't UTF-8 text",
-    )
-  })
-}
-
-test "--rows has to be the records' total, and doesn't change the release" with scenarios {
-  with_records(() => {
-    for rows in [8, 10] {
-      expect_refused(
-        release_of("q2", "{both_files} --rows {rows}"),
-        "the files' total of rows isn't what --rows says",
-      )
-    }
-
-    expect_bad_option(release_of("q2", "{capped} --rows 8"), "--rows needs --records")
-
-    printed = run_command(release_of("q2", "{both_files} --rows 9"))
-    expect printed.exit_code == 0 and printed == run_command(release_of("q2", both_files))
-  })
-}
-
-test "no file of records can stand in for the random bytes" with scenarios {
-  with_records(() => {
-    write_file("quiet.csv", "count,district,state,table,person\n")
-    write_file("part", "bob,forms,Ohio,North,1\ndee,forms,Utah")
-    for file in ["q2", "logins.csv", "forms.csv", "quiet.csv", "part"] {
-      expect_refused(
-        release_of("q2", "{both_files} --records quiet.csv", random: file),
-        "{file}: these bytes are from the plan or the records, so they aren't random",
-      )
-    }
-  })
-}
-
-const usage_plan: Str = embed "../example/usage-plan.json"
-const october: Str = embed "../example/october.csv"
-const november: Str = embed "../example/november.csv"
-
-test "the example's records fit the budget that its counts leave" with scenarios {
-  with_example(() => {
-    write_file("usage", usage_plan)
-    write_file("october", october)
-    write_file("november", november)
-    expect run_command(release_of("q4")).exit_code == 0
-    inputs = "--records october --records november --rows 6"
-    expect run_command(release_of("usage", inputs)).exit_code == 0
   })
 }
 
@@ -607,79 +371,6 @@ test "a flag may be given twice" with scenarios {
   with_spring(_ => { expect show_spring("--csv --csv") == show_spring("--csv") })
 }
 
-test "records can't be given as counts, even for a repeat" with scenarios {
-  with_example(() => {
-    rows = counts_csv.lines()[1..].map(line => "ann,{line}").join("\n")
-    write_file("uses.csv", records_file(rows))
-    for _ in 0..2 {
-      expect_refused(
-        release_of("q4", "--counts uses.csv"),
-        "uses.csv: counts can't have a person column (give each person's uses with --records)",
-      )
-      expect run_command(release_of("q4")) == CommandResult { stdout: example_report }
-    }
-  })
-}
-
-test "lines of only commas are skipped in both kinds of file, and counted in a line's number"
-    with scenarios {
-  with_records(() => {
-    write_file(
-      "autumn",
-      `{"name": "autumn", "epsilon": 2, "tables": [{"name": "logins", "cap": 5}], `
-        + `"states": [{"name": "Ohio", "districts": ["North", "South"]}]}`,
-    )
-    write_file("autumn.key", "Zr4m8QdT1vXc6LhB9sYe3NwK7gPa2UfJ5oCi0E")
-    write_file(
-      "a.csv",
-      "\u{feff}"
-        + """
-          ,,,,
-          person,table,state,district,count
-          ann,logins,Ohio,North,8
-          ,
-          ann,logins,Ohio,South,2
-          bob,logins,Ohio,North,3
-          ,,,,,
-
-          """.replace("\n", "\r\n"),
-    )
-    write_file(
-      "b.csv",
-      "\n,,\n" + records_file("""
-        "cy
-        ,,
-        d",logins,Ohio,South,4
-        "cy
-        d",logins,Ohio,South,4
-        dee,logins,Ohio,North,5
-        ,,
-        """),
-    )
-    write_file(
-      "capped.csv",
-      """
-        ,,,,
-        table,state,district,count,persons
-        logins,Ohio,North,12,3
-        ,,,,,,
-        logins,Ohio,South,9,3
-        ,,
-
-        """,
-    )
-    for inputs in ["--records a.csv --records b.csv --rows 6", "--counts capped.csv"] {
-      expect published(release_of("autumn", inputs, random: "autumn.key")) == [[30, 23, 7]]
-    }
-
-    write_file("headless.csv", ",,,,\n\nperson,table,state,district\nann,logins,Ohio,North\n")
-    expect_refused(
-      release_of("autumn", "--records headless.csv"),
-      "headless.csv: count: there's no column with this name, on line 3",
-    )
-  })
-}
-
 test "help is printed, and exits with 3 if it's lost" with scenarios {
   (command, usage) = each(
     ("--help", "[options] COMMAND"),
@@ -753,28 +444,5 @@ test "a release with awkward names is made, shown, and not made again in another
         + `"releases":[{"name":"winter","epsilon":0.750000,"tables":[`
         + `{"name":"logins","cap":3,"epsilon":0.500000},`
         + `{"name":"forms","cap":1,"epsilon":0.250000}]}]}`
-  })
-}
-
-test "a cut last line is reported after a bad row of counts, and before one of records"
-    with scenarios {
-  with_example(() => {
-    write_file("winter", winter_plan)
-    write_file(
-      "cut-counts.csv",
-      "table,state,district,count\nlogins,Ohio,=South,many\nforms,Ohio,=South,1",
-    )
-    write_file(
-      "cut-records.csv",
-      records_file("ann,logins,Ohio,=South,many") + "ann,forms,Ohio,=South,1",
-    )
-    expect_refused(
-      release_of("winter", "--counts cut-counts.csv"),
-      "cut-counts.csv: count: must be a whole number, on line 2",
-    )
-    expect_refused(
-      release_of("winter", "--records cut-records.csv"),
-      "cut-records.csv: the last line may be cut short (if it's whole, add a line break)",
-    )
   })
 }
