@@ -1,6 +1,9 @@
 // Releases that are made from records.
 import server/scenarios { CommandResult, read_file, read_file_bytes, run_command, write_file }
-import ../main { both_files, capped, expect_bad_option, expect_refused, plan_of, published, records_file, release_of, with_example, with_records }
+import ../main {
+  both_files, capped, expect_bad_option, expect_refused, plan_of, published, records_file,
+  release_of, with_example, with_records,
+}
 
 const usage_plan: Str = embed "../../example/usage-plan.json"
 const october: Str = embed "../../example/october.csv"

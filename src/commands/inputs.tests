@@ -1,6 +1,9 @@
 // Reading the plan, the counts and the random bytes, and what both kinds of CSV file share.
 import server/scenarios { CommandResult, run_command, write_file }
-import ../main { both_files, capped, example_report, expect_refused, published, records_file, release_of, statement, unspent, with_example, with_records }
+import ../main {
+  both_files, capped, example_report, expect_refused, published, records_file, release_of,
+  statement, unspent, with_example, with_records,
+}
 import ../samples { counts_csv, plan_json, secret }
 
 test "a mistake in an input names its file, and costs nothing" with scenarios {
