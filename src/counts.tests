@@ -1,8 +1,6 @@
 import random
-import ./samples { EmptyLine, counts_csv, cut_short_message, plan_json, secret, with_empty_lines }
-
-fn read_counts(source: Str, plan_source: Str = plan_json) -> TrueCounts {
-  parse(source, plan.parse(plan_source))
+import ./samples {
+  EmptyLine, counts_csv, cut_short_message, plan_json, read_counts, secret, with_empty_lines,
 }
 
 // Returns what's wrong with the counts after one edit.

@@ -1,9 +1,9 @@
 import ./bad_input { BadInput }
-import ./samples { counts_csv, plan_json, secret }
+import ./samples { counts_csv, plan_json, read_counts, secret }
 
 fn request(name: Str, epsilon: Epsilon, counts_source: Str = counts_csv) -> TrueCounts {
   source = plan_json.replace("2026-q4", name).replace(`"epsilon": 1`, `"epsilon": ` + "{epsilon}")
-  counts.parse(counts_source, plan.parse(source))
+  read_counts(counts_source, source)
 }
 
 test "the budget can be spent exactly, and not a millionth more" {

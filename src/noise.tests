@@ -1,7 +1,6 @@
 // These call the real Go sampler. Its secrets are fixed, so a statistical test can't fail by luck.
 // What's too rare for a sample to show is tested with chosen coins, in test/sampler_test.go.
-
-const secret = "0123456789abcdef0123456789abcdef"
+import ./samples { secret }
 
 const scales: List<Scale> = [
   Scale { sensitivity: 1, epsilon: 3 },

@@ -117,7 +117,7 @@ fn Visit.line(self) -> Text {
   "p{@person},{if @is_form { "sent" } else { "logins" }},{regions[@place]},{@size.count}\n"
 }
 
-// The ticket's rule, written plainly. It returns one table's counts.
+// A plain model of the cap, as NOTES.md gives it. It returns one table's counts.
 fn model(visits: [Visit], is_form: Bool, cap: Int) -> List<Uses> {
   var totals = List.filled(4, Uses(0))
   for person in 0..3 {

@@ -1,8 +1,16 @@
 // The example's files and other inputs, for the tests to share.
+import ./counts { TrueCounts }
+import ./plan
+
 pub const plan_json: Str = embed "../example/plan.json"
 pub const counts_csv: Str = embed "../example/counts.csv"
 pub const secret = "0123456789abcdef0123456789abcdef"
 pub const cut_short_message = "the last line may be cut short (if it's whole, add a line break)"
+
+// Parses the example, or a changed copy of either of its files.
+pub fn read_counts(source: Str = counts_csv, plan_source: Str = plan_json) -> TrueCounts {
+  counts.parse(source, plan.parse(plan_source))
+}
 
 type Commas = Int where 0 <= it <= 9
 
