@@ -14,7 +14,26 @@ import ./reconcile { Measurement, NoisyState }
 // below 2^53, past which many readers of JSON would round it.
 type TrueCount = Int where 0 <= it <= 1_000_000_000_000_000
 
-data StateCounts { total: TrueCount, districts: List<TrueCount> } where total == districts.sum()
+type StateCounts { total: TrueCount, districts: List<TrueCount> }
+  claim @total == @districts.sum()
+
+// Returns a state that has no counts yet, with room for those of its districts.
+fn StateCounts.new(state: plan.State) -> StateCounts {
+  var districts = List<TrueCount>()
+  districts.reserve(state.districts.size)
+  StateCounts { total: 0, districts }
+}
+
+// Adds the next district's count. Returns false if the state's total would pass the limit.
+fn StateCounts.add(edit self, count: Int) -> Bool {
+  require count >= 0
+  claim result == (old @total + count <= 1_000_000_000_000_000)
+  claim @districts == if result { old @districts + [count] } else { old @districts }
+
+  @total = TrueCount.of(i128(@total) + count) else return false
+  @districts.push(TrueCount(count))
+  true
+}
 
 // Identifies a plan with its counts. Someone who had it could test guesses at the counts, so it's
 // never printed.
@@ -119,22 +138,22 @@ fn take_state(edit rows: Map<Cell, TrueCount>, table_name: Str, state: plan.Stat
   claim is_part_of(rows, old rows)
   claim if succeeds { result.is_in(old rows, table_name, state) }
 
-  var total: TrueCount = 0, districts = List<TrueCount>()
+  var counts = StateCounts(state)
   for at, district in state.districts {
     invariant is_part_of(rows, old rows)
-    invariant districts.size == at and every i in 0..at {
-      (old rows).get((table_name, state.name, state.districts[i])) == districts[i]
+    invariant counts.districts.size == at and every i in 0..at {
+      (old rows).get((table_name, state.name, state.districts[i])) == counts.districts[i]
     }
 
     cell: Cell = (table_name, state.name, district)
     count = rows.swap_remove(cell)
       else fail BadInput { message: "there's no count for {describe(cell)} (write 0 for none)" }
-    total = TrueCount.of(total + count)
-      else fail BadInput { message: "the state's total passes 10^15 at {describe(cell)}" }
-    districts.push(count)
+    if not counts.add(count) {
+      fail BadInput { message: "the state's total passes 10^15 at {describe(cell)}" }
+    }
   }
 
-  StateCounts { total, districts }
+  counts
 }
 
 // Takes counts that the program added up itself. Each table has one for every district of the plan,
@@ -164,11 +183,17 @@ fn split_by_state(counts: [Uses], states: [plan.State]) -> List<StateCounts> {
     invariant split.size == at and start == states[..at].sum(each => each.districts.size)
     invariant split.flat_map(each => each.districts) == counts[..start]
 
-    districts = counts[start..start + state.districts.size]
-    total = TrueCount.of(districts.sum())
-      else fail BadInput { message: "a total for {json.quote(state.name)} passes 10^15" }
-    split.push(StateCounts { total, districts: districts.map(count => TrueCount(count)) })
-    start += districts.size
+    var own = StateCounts(state)
+    for i, count in counts[start..start + state.districts.size] {
+      invariant own.districts == counts[start..start + i]
+
+      if not own.add(count) {
+        fail BadInput { message: "a total for {json.quote(state.name)} passes 10^15" }
+      }
+    }
+
+    split.push(own)
+    start += state.districts.size
   }
 
   split
