@@ -159,7 +159,7 @@ the CSV has the same ones, rounded or not, is only tested.
 - Nothing else goes to standard output, apart from the help. If writing any of it fails, the exit code
   is 3.
 
-The compiler also checks that only src/counts.stet can draw noise, or read the true counts that are
+The compiler also checks that only src/true_counts.stet can draw noise, or read the true counts that are
 handed to it. The code that reads the files and adds up the records sees them before that.
 Reconciliation, rounding and the capping of one person can use nothing but their arguments. A release
 is made from the plan and the true counts, and neither has a place for a person's identifier.

@@ -4,6 +4,6 @@ stet 55 sha384:26ddffcae810c9e652173bd82c143449b901fbec22662ef3d37be99e9c436ea6b
 limits src/main.stet
   may read $--plan, $--counts, each $--records, $--random
   may edit $--ledger
-  only src/counts may use src/noise.Sampler
+  only src/true_counts may use src/noise.Sampler
 
 foreign src/noise sandboxed

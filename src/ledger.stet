@@ -1,9 +1,9 @@
 // The budget, and every release that has been charged to it.
 import bytes { Bytes }
-import ./counts { TrueCounts }
 import ./noise { Epsilon, Sampler }
 import ./plan { Cost }
 import ./release { Release }
+import ./true_counts { TrueCounts }
 
 pub type Ledger { pub readonly budget: Cost, pub readonly releases: List<Release> }
   claim cost_of(@releases) <= @budget.units

@@ -5,7 +5,7 @@ import io
 import json
 import system
 import ./bad_input { BadInput }
-import ./counts { TrueCounts }
+import ./counts
 import ./csv_file { CsvFile }
 import ./ledger
 import ./plan { Cost }
@@ -13,6 +13,7 @@ import ./records
 import ./report
 import ./rounding { Step }
 import ./storage { Home }
+import ./true_counts { TrueCounts }
 
 // Figures are only ever shown from a ledger that is on disk.
 claim before report.publication(book, _, _) {

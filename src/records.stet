@@ -4,9 +4,10 @@ import csv
 import json
 import ./bad_input { BadInput }
 import ./capping { District, Place, Uses }
-import ./counts { TrueCounts }
+import ./counts
 import ./csv_file { CsvFile }
 import ./plan { Cap, Name, Plan }
+import ./true_counts { TrueCounts }
 
 type RowCount = Int where 0 <= it <= 1_000_000_000
 

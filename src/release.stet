@@ -1,9 +1,9 @@
 // A release is the figures of every table in a plan, along with what they cost.
 import bytes { Bytes }
-import ./counts { Fingerprint, TrueCounts }
 import ./noise { Scale }
 import ./plan { Cap, Cost, Name }
 import ./reconcile { Margin, NoisyState, StateFigures }
+import ./true_counts { Fingerprint, TrueCounts }
 
 pub data Table { name: Name, cap: Cap, epsilon: Cost, margin: Margin, states: List<StateFigures> }
 

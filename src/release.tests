@@ -6,13 +6,13 @@ fn Release.figures(self) -> List<Figure> {
   @tables.flat_map(each => each.states).flat_map(each => [each.state] + each.districts)
 }
 
-const true_counts = [27650, 18250, 9400, 3132, 3120, 12, 3080, 2210, 870, 305, 305, 0]
+const example_counts = [27650, 18250, 9400, 3132, 3120, 12, 3080, 2210, 870, 305, 305, 0]
 
 test "with next to no privacy, the figures are the true counts" {
   made =
     make(read_counts(counts_csv, plan_json.replace(`"epsilon": 1`, `"epsilon": 100000`)), secret)
   expect made.figures().map(figure => (Int(figure.count), figure.low, figure.high))
-    == true_counts.map(count => (count, count, count))
+    == example_counts.map(count => (count, count, count))
 }
 
 test "a table has its share of the budget, and a margin of three scales" {
@@ -34,10 +34,10 @@ test "different true counts with the same noisy counts give the same figures" {
 test "every range holds its true count about 95 times in 100, or more" {
   set_time_limit(120s)
   counts_and_plan = read_counts()
-  var hits = List.filled(true_counts.size, 0)
+  var hits = List.filled(example_counts.size, 0)
   for round in 0..2000 {
     for i, figure in make(counts_and_plan, "{secret}{round}").figures() {
-      if figure.low <= true_counts[i] <= figure.high { hits[i] += 1 }
+      if figure.low <= example_counts[i] <= figure.high { hits[i] += 1 }
     }
   }
 

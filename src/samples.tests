@@ -1,6 +1,7 @@
 // The example's files and other inputs, for the tests to share.
-import ./counts { TrueCounts }
+import ./counts
 import ./plan
+import ./true_counts { TrueCounts }
 
 pub const plan_json: Str = embed "../example/plan.json"
 pub const counts_csv: Str = embed "../example/counts.csv"

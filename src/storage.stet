@@ -6,9 +6,9 @@ import file_details
 import io
 import sha256
 import system { Disk }
-import ./counts { TrueCounts }
 import ./ledger { Ledger }
 import ./plan { Cost }
+import ./true_counts { TrueCounts }
 
 pub table Problem | message: Str {
   missing         | "there's no ledger here (init makes one)"
