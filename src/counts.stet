@@ -2,7 +2,6 @@
 import csv
 import json
 import ./bad_input { BadInput }
-import ./capping { Uses }
 import ./csv_file
 import ./plan { Plan }
 import ./true_counts { StateCounts, TrueCount, TrueCounts }
@@ -117,42 +116,4 @@ fn take_state(edit rows: Map<Cell, TrueCount>, table_name: Str, state: plan.Stat
   }
 
   counts
-}
-
-// Takes counts that the program added up itself. Each table has one for every district of the plan,
-// in the plan's order.
-pub fn from_lists(tables: [List<Uses>], plan: Plan) -> TrueCounts {
-  require tables.size == plan.tables.size
-  claim if succeeds {
-    result.plan == plan and every at, counts in tables { result.list_of(at) == counts }
-  }
-
-  TrueCounts(plan, tables.map(counts => split_by_state(counts, plan.states)))
-}
-
-fn split_by_state(counts: [Uses], states: [plan.State]) -> List<StateCounts> {
-  require counts.size == states.sum(state => state.districts.size)
-  claim if succeeds {
-    result.size == states.size and result.flat_map(state => state.list()) == counts
-  }
-
-  var split = List<StateCounts>(), start = 0
-  for at, state in states {
-    invariant split.size == at and start == states[..at].sum(each => each.districts.size)
-    invariant split.flat_map(each => each.list()) == counts[..start]
-
-    var own = StateCounts(state)
-    for i, count in counts[start..start + state.districts.size] {
-      invariant own.list() == counts[start..start + i]
-
-      if not own.add(count) {
-        fail BadInput { message: "a total for {json.quote(state.name)} passes 10^15" }
-      }
-    }
-
-    split.push(own)
-    start += state.districts.size
-  }
-
-  split
 }

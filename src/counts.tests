@@ -33,17 +33,6 @@ test "of a missing row and a total that's too large, the first in the plan's ord
   expect problem_in(large.replace("forms,Utah,West,0\n", "")).starts_with("the state's total")
 }
 
-test "lists in the plan's order give the same counts as rows do, within the same limit" {
-  planned = plan.parse(plan_json)
-  expect from_lists([[18250, 9400, 3120, 12], [2210, 870, 305, 0]], planned)
-    == read_counts(counts_csv)
-
-  _ = from_lists([[0, 0, 0, 0], [1, 0, 999_999_999_999_999, 1]], planned)
-  expect from_lists([[0, 0, 0, 0], [1, 0, 999_999_999_999_999, 2]], planned) fails BadInput {
-    message: `a total for "Utah" passes 10^15`,
-  }
-}
-
 // One of the ways that an export might write the example's counts.
 data Layout { seed: u32, is_quoted: Bool, is_crlf: Bool, has_extra_column: Bool }
 

@@ -4,10 +4,9 @@ import csv
 import json
 import ./bad_input { BadInput }
 import ./capping { District, Place, Uses }
-import ./counts
 import ./csv_file { CsvFile }
 import ./plan { Cap, Name, Plan }
-import ./true_counts { TrueCounts }
+import ./true_counts { StateCounts, TrueCounts }
 
 type RowCount = Int where 0 <= it <= 1_000_000_000
 
@@ -49,11 +48,48 @@ pub fn parse(files: [CsvFile], plan: Plan, expected_rows: Size?) -> TrueCounts {
     fail BadInput { message: "the files' total of rows isn't what --rows says" }
   }
 
-  counts.from_lists(tables, plan)
+  from_lists(tables, plan)
 }
 
 fn districts_of(plan: Plan) -> List<District> {
   plan.states.flat_map(state => state.districts.map(name => District { state: state.name, name }))
+}
+
+// Each table has a count for every district of the plan, in the plan's order.
+fn from_lists(tables: [List<Uses>], plan: Plan) -> TrueCounts {
+  require tables.size == plan.tables.size
+  claim if succeeds {
+    result.plan == plan and every at, counts in tables { result.list_of(at) == counts }
+  }
+
+  TrueCounts(plan, tables.map(counts => split_by_state(counts, plan.states)))
+}
+
+fn split_by_state(counts: [Uses], states: [plan.State]) -> List<StateCounts> {
+  require counts.size == states.sum(state => state.districts.size)
+  claim if succeeds {
+    result.size == states.size and result.flat_map(state => state.list()) == counts
+  }
+
+  var split = List<StateCounts>(), start = 0
+  for at, state in states {
+    invariant split.size == at and start == states[..at].sum(each => each.districts.size)
+    invariant split.flat_map(each => each.list()) == counts[..start]
+
+    var own = StateCounts(state)
+    for i, count in counts[start..start + state.districts.size] {
+      invariant own.list() == counts[start..start + i]
+
+      if not own.add(count) {
+        fail BadInput { message: "a total for {json.quote(state.name)} passes 10^15" }
+      }
+    }
+
+    split.push(own)
+    start += state.districts.size
+  }
+
+  split
 }
 
 spec fn uses_at(kept: [(Place, Uses)], place: Int) -> Int {

@@ -1,6 +1,6 @@
 import random
 import sha256
-import ./samples { EmptyLine, cut_short_message, with_empty_lines }
+import ./samples { EmptyLine, cut_short_message, read_counts, with_empty_lines }
 
 const plan_json = """
   \{"name": "q1", "epsilon": 1,
@@ -30,7 +30,17 @@ fn problem_in(sources: [Text], rows: Size? = none) -> Text {
 }
 
 fn counts_of(logins: List<Uses>, people: List<Uses>, forms: List<Uses>) -> TrueCounts {
-  counts.from_lists([logins, people, forms], plan.parse(plan_json))
+  from_lists([logins, people, forms], plan.parse(plan_json))
+}
+
+test "lists in the plan's order give the same counts as rows do, within the same limit" {
+  planned = plan.parse(samples.plan_json)
+  expect from_lists([[18250, 9400, 3120, 12], [2210, 870, 305, 0]], planned) == read_counts()
+
+  _ = from_lists([[0, 0, 0, 0], [1, 0, 999_999_999_999_999, 1]], planned)
+  expect from_lists([[0, 0, 0, 0], [1, 0, 999_999_999_999_999, 2]], planned) fails BadInput {
+    message: `a total for "Utah" passes 10^15`,
+  }
 }
 
 test "a person is capped over all states and files, by each table that takes their rows" {
