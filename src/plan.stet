@@ -22,7 +22,7 @@ pub type States = List<State> where it.size > 0, "can't be empty"
 pub Plan is Json
 
 // The table takes the records that have this name in their table column.
-pub fn Table.source(self) -> Str { @from else @name }
+pub fn Table.rows_name(self) -> Str { @from else @name }
 
 pub fn parse(source: [u8]) -> Plan {
   plan = json.decode_strict<Plan>(source) catch e { fail BadInput { message: "{e}" } }

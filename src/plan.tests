@@ -39,9 +39,9 @@ test "other mistakes are refused with their place" {
 }
 
 test "a table takes the rows of its own name, unless it's from another" {
-  expect parse(source).tables.map(each => "{each.source()}") == ["logins", "forms"]
+  expect parse(source).tables.map(each => "{each.rows_name()}") == ["logins", "forms"]
   shared = parse(source.replace(`"cap": 1}`, `"cap": 1, "from": "visits"}`))
-  expect shared.tables.map(each => "{each.source()}") == ["logins", "visits"]
+  expect shared.tables.map(each => "{each.rows_name()}") == ["logins", "visits"]
   expect problem_with(`"weight": 2`, `"from": " "`) == `"tables[0].from": can't be blank`
 }
 

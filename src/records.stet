@@ -16,8 +16,8 @@ Row is csv.Csv
 // Each person's uses in each of their districts.
 type People = Map<Text, Map<Place, Uses>>
 
-// `by_source` has an entry for each name that a table takes.
-type Records { places: Map<(Text, Text), Place>, by_source: Map<Text, People>, rows: Int = 0 }
+// `by_rows_name` has an entry for each name that a table takes.
+type Records { places: Map<(Text, Text), Place>, by_rows_name: Map<Text, People>, rows: Int = 0 }
 
 // Returns the plan's counts, with each person capped over all of the files together.
 pub fn parse(files: [CsvFile], plan: Plan, expected_rows: Size?) -> TrueCounts {
@@ -26,7 +26,7 @@ pub fn parse(files: [CsvFile], plan: Plan, expected_rows: Size?) -> TrueCounts {
     result.plan == plan
       and last read_all(files) returned records
       and every at, each in plan.tables {
-        records.by_source.get(each.source()) is some(people)
+        records.by_rows_name.get(each.rows_name()) is some(people)
           and result.list_of(at) == capped_counts(people, each.cap, districts_of(plan))
       }
   }
@@ -34,7 +34,8 @@ pub fn parse(files: [CsvFile], plan: Plan, expected_rows: Size?) -> TrueCounts {
   districts = districts_of(plan)
   records = read_all(files, plan, districts)
   tables = plan.tables.map(each => {
-    people = records.by_source.get(each.source()) else panic("every table's source has an entry")
+    people =
+      records.by_rows_name.get(each.rows_name()) else panic("every table's rows have an entry")
     if people.is_empty() {
       fail BadInput {
         message: "the table {json.quote(each.name)} gets no rows (is a file missing?)",
@@ -164,7 +165,7 @@ pub proof fn one_more_person(
 fn read_all(files: [CsvFile], plan: Plan, districts: [District]) -> Records {
   var records = Records {
     places: Map(),
-    by_source: Map.of(plan.tables, each => ("{each.source()}", People())),
+    by_rows_name: Map.of(plan.tables, each => ("{each.rows_name()}", People())),
   }
 
   for place, district in districts { records.places[(district.state, district.name)] = place }
@@ -204,8 +205,8 @@ fn Records.add_rows(edit self, source: Str) {
 }
 
 spec fn Records.uses_of(self, key: (Text, Text, Place)) -> Int {
-  (source, person, place) = key
-  people = @by_source.get(source) else return 0
+  (rows_name, person, place) = key
+  people = @by_rows_name.get(rows_name) else return 0
   by_place = people.get(person) else return 0
   by_place.get(place) else 0
 }
@@ -221,7 +222,7 @@ fn Records.add(edit self, row: Row, line: Size) {
     }
   }
 
-  edit people = @by_source.get(row.table)
+  edit people = @by_rows_name.get(row.table)
     else fail BadInput { message: "no table takes this row, on line {line}" }
   place = @places.get((row.state, row.district))
     else fail BadInput { message: "the plan doesn't have this state or district, on line {line}" }

@@ -175,7 +175,7 @@ fn capped_logins(visits: [Visit], cap: Cap) -> List<Uses> {
   planned = plan.parse(plan_json)
   file = CsvFile { name: "file", source: zeros + visits.map(visit => visit.line()).join("") }
   records = read_all([file], planned, districts_of(planned))
-  capped_counts(records.by_source["logins"], cap, districts_of(planned))
+  capped_counts(records.by_rows_name["logins"], cap, districts_of(planned))
 }
 
 test "one person adds at most the cap, and the same whoever else is there" (
