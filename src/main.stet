@@ -236,15 +236,15 @@ spec fn is_shown(output: [u8], folder: Path, name: Str, options: Show) -> Bool {
   }
 }
 
-fn show(folder: Path, name: Str, options: Show) -> Text {
-  claim if succeeds { is_shown(result, folder, name, options) }
+fn show(home: Home, name: Str, options: Show) -> Text {
+  claim if succeeds { is_shown(result, home.path, name, options) }
   claim if fails NoSuchRelease(_) {
-    any storage.load(home) returned (book, _) {
-      home.path == folder and every made in book.releases { made.name != name }
+    any storage.load(loaded) returned (book, _) {
+      loaded.path == home.path and every made in book.releases { made.name != name }
     }
   }
 
-  book = storage.read(storage.open(folder))
+  book = storage.read(home)
   at = book.find(name) else fail NoSuchRelease { name }
   if options.csv {
     report.spreadsheet(book, at, options.round)
@@ -274,7 +274,7 @@ fn run(folder: Path, command: Command) -> Text {
       ""
     }
     :release(inputs) => release(storage.open(folder), inputs)
-    :show(name, options) => show(folder, name, options)
+    :show(name, options) => show(storage.open(folder), name, options)
     :budget => report.statement(storage.read(storage.open(folder)))
   }
 }

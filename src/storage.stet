@@ -1,5 +1,12 @@
-// Keeps a ledger on disk, as one file in a folder of its own. Runs take turns by locking the
-// folder.
+// Keeps a ledger on disk, as one file in a folder of its own. A save can't reach any ledger but the
+// one that the run read, because of these steps, which the code below has in the same order:
+//
+// 1. `open` holds the folder open as a Home. Every later step goes through that and not the path,
+//    so it doesn't matter if the folder is renamed or a link to it is repointed.
+// 2. `read` and `charge` lock that folder, so runs take turns.
+// 3. `load` reads the file, and takes its Stamp.
+// 4. `save` replaces the file only if it still has that Stamp, since the lock doesn't keep out mv
+//    or cp. A file that's replaced between that check and the rename goes unseen.
 import bytes
 import file_changes { PendingFile, SaveOptions }
 import file_details
@@ -17,58 +24,27 @@ pub table Problem | message: Str {
   replaced        | "the ledger was moved or replaced during the release, so nothing was charged"
 }
 
-const digest_size = 32
+const file_name = "ledger"
 
-fn file_in(folder: Path) -> Path { "{folder}/ledger" }
+fn path_in(folder: Path) -> Path { "{folder}/{file_name}" }
 
-// The file is a checksum and then the ledger. The checksum keeps a damaged file from passing as one
-// with more budget left.
-spec fn is_file_of(saved: [u8], book: Ledger) -> Bool {
-  is_intact(saved) and bytes.spells(saved[digest_size..], book)
-}
-
-spec fn is_intact(saved: [u8]) -> Bool {
-  saved.size >= digest_size and saved[..digest_size] == sha256.sha256_of(saved[digest_size..])
-}
-
-fn encode(book: Ledger) -> List<u8> {
-  claim is_file_of(result, book)
-
-  body = bytes.encode(book)
-  concat([sha256.sha256(body), body])
-}
-
-fn decode(saved: [u8]) -> Ledger? {
-  claim every book: Ledger {
-    if is_file_of(saved, book) { result == book }
-  }
-
-  claim if not is_intact(saved) { result is none }
-
-  body = try saved.slice(digest_size, saved.size)
-  if not saved.starts_with(sha256.sha256(body)) { return none }
-  bytes.try_decode<Ledger>(body)
-}
-
+// This needs no Home, since it never replaces a file.
 pub fn create(folder: Path, budget: Cost) {
   claim before io.save_new(path, saved, _) {
-    path == file_in(folder) and is_file_of(saved, Ledger.new(budget))
+    path == path_in(folder) and is_file_of(saved, Ledger.new(budget))
   }
 
   claim if succeeds { io.save_new returned _ }
 
   io.make_private_folders(folder)
-  io.save_new(file_in(folder), encode(Ledger.new(budget))) catch io.Error { reason: :exists, .. } {
+  io.save_new(path_in(folder), encode(Ledger.new(budget))) catch io.Error { reason: :exists, .. } {
     fail Problem.exists
   }
 }
 
-// Where a ledger is kept. The folder is held open, so that a run locks, reads and saves in the same
-// one wherever `path` comes to lead. `name` is the ledger's file in it.
+// The folder that `path` led to when it was opened. `name` is the ledger's file in it, which
+// differs from `file_name` if that's a link.
 pub type Home { pub readonly path: Path, folder: io.Folder, name: Text }
-
-// Tells a ledger's file from any other that takes its name, or is copied over it.
-data Stamp { device: Int, inode: Int, digest: List<u8> }
 
 pub fn open(path: Path) -> Home {
   claim if succeeds {
@@ -76,19 +52,19 @@ pub fn open(path: Path) -> Home {
       and (any io.Folder.open_to_edit(opened) returned folder {
         opened == path and identical(folder, result.folder)
       })
-      and (result.name == "ledger"
-        or file_details.resolve_inside_text(path, "ledger") returned result.name)
+      and (result.name == file_name
+        or file_details.resolve_inside_text(path, file_name) returned result.name)
   }
 
   {
     folder = io.Folder.open_to_edit(path)
 
     // A Folder follows no link, and the file may be a link to another in the same folder.
-    is_link = folder.stat("ledger")?.kind == :link
+    is_link = folder.stat(file_name)?.kind == :link
     name: Text = if is_link {
-      file_details.resolve_inside_text(path, "ledger", :follow)
+      file_details.resolve_inside_text(path, file_name, :follow)
     } else {
-      "ledger"
+      file_name
     }
 
     Home { path, folder, name }
@@ -96,6 +72,8 @@ pub fn open(path: Path) -> Home {
     fail Problem.missing
   }
 }
+
+fn Home.error(self, reason: system.FsError) -> io.Error { @folder.error(@name, reason) }
 
 pub fn read(home: Home) -> Ledger {
   claim if succeeds { last load(home) returned (book, _) and book == result }
@@ -131,39 +109,8 @@ pub fn charge(home: Home, counts: TrueCounts, secret: [u8]) -> (Ledger, Size) {
   (book, at)
 }
 
-// Replaces the file that was loaded. The lock doesn't keep out mv or cp, so the stamp is checked,
-// and as late as it can be.
-fn save(home: Home, book: Ledger, loaded: Stamp) {
-  claim before file_changes.with_uncommitted_file_in(folder, name, _, _) {
-    identical(folder, home.folder) and name == home.name
-  }
-
-  claim before PendingFile.commit(draft) {
-    last Disk.write_at(draft.file, 0, saved) returned :done
-      and is_file_of(saved, book)
-      and after Disk.sync returned :done { last current_stamp returned some(now) and now == loaded }
-  }
-
-  claim never uses files except [
-    files.read,
-    file_changes.with_uncommitted_file_in,
-    Disk.write_at,
-    Disk.sync,
-    PendingFile.commit,
-  ]
-
-  claim Disk.write_at.calls.size <= 1
-  claim if succeeds { PendingFile.commit returned _ }
-
-  file_changes.with_uncommitted_file_in(home.folder, home.name, SaveOptions {}, draft => {
-    if Disk.write_at(draft.file, 0, encode(book)) is :failed(why) { fail home.error(why) }
-    if Disk.sync(draft.file, true) is :failed(why) { fail home.error(why) }
-    if current_stamp(home) != loaded { fail Problem.replaced }
-    draft.commit()
-  })
-}
-
-fn Home.error(self, reason: system.FsError) -> io.Error { @folder.error(@name, reason) }
+// Tells a ledger's file from any other that takes its name, or is copied over it.
+data Stamp { device: Int, inode: Int, digest: List<u8> }
 
 fn stamp_of(file: io.File, saved: [u8]) -> Stamp {
   stat = file.stat()
@@ -200,4 +147,66 @@ fn load(home: Home) -> (Ledger, Stamp) {
   // its figures before this sync could give away a release that is then never charged.
   home.folder.sync()
   (decode(saved) else fail Problem.damaged, stamp_of(file, saved))
+}
+
+// Replaces the file that was loaded, and checks its stamp as late as it can.
+fn save(home: Home, book: Ledger, loaded: Stamp) {
+  claim before file_changes.with_uncommitted_file_in(folder, name, _, _) {
+    identical(folder, home.folder) and name == home.name
+  }
+
+  claim before PendingFile.commit(draft) {
+    last Disk.write_at(draft.file, 0, saved) returned :done
+      and is_file_of(saved, book)
+      and after Disk.sync returned :done { last current_stamp returned some(now) and now == loaded }
+  }
+
+  claim never uses files except [
+    files.read,
+    file_changes.with_uncommitted_file_in,
+    Disk.write_at,
+    Disk.sync,
+    PendingFile.commit,
+  ]
+
+  claim Disk.write_at.calls.size <= 1
+  claim if succeeds { PendingFile.commit returned _ }
+
+  file_changes.with_uncommitted_file_in(home.folder, home.name, SaveOptions {}, draft => {
+    if Disk.write_at(draft.file, 0, encode(book)) is :failed(why) { fail home.error(why) }
+    if Disk.sync(draft.file, true) is :failed(why) { fail home.error(why) }
+    if current_stamp(home) != loaded { fail Problem.replaced }
+    draft.commit()
+  })
+}
+
+const digest_size = 32
+
+// The file is a checksum and then the ledger. The checksum keeps a damaged file from passing as one
+// with more budget left.
+spec fn is_file_of(saved: [u8], book: Ledger) -> Bool {
+  is_intact(saved) and bytes.spells(saved[digest_size..], book)
+}
+
+spec fn is_intact(saved: [u8]) -> Bool {
+  saved.size >= digest_size and saved[..digest_size] == sha256.sha256_of(saved[digest_size..])
+}
+
+fn encode(book: Ledger) -> List<u8> {
+  claim is_file_of(result, book)
+
+  body = bytes.encode(book)
+  concat([sha256.sha256(body), body])
+}
+
+fn decode(saved: [u8]) -> Ledger? {
+  claim every book: Ledger {
+    if is_file_of(saved, book) { result == book }
+  }
+
+  claim if not is_intact(saved) { result is none }
+
+  body = try saved.slice(digest_size, saved.size)
+  if not saved.starts_with(sha256.sha256(body)) { return none }
+  bytes.try_decode<Ledger>(body)
 }

@@ -125,6 +125,15 @@ test "a ledger is reached through a link to its folder, or one to its file in th
   })
 }
 
+test "a ledger's file can't be a link that leaves its folder, even to come back" with scenarios {
+  with_example(() => {
+    io.rename("book/ledger", "book/2026")
+    file_details.make_symlink("../book/2026", "book/ledger")
+    ran = run_command(release_of("q4"))
+    expect (ran.exit_code, ran.stdout) == (2, "") and ran.stderr.contains("book: access is denied")
+  })
+}
+
 // What someone might do to the ledger in the folder book while a run uses it. There's a link to it,
 // current, and a second ledger in the folder other. `given` is the run's --ledger, and `own` and
 // `other` are the folders that the two ledgers are in afterward.
