@@ -11,7 +11,7 @@ import ./ledger
 import ./plan { Cost }
 import ./records
 import ./report
-import ./rounding { Step }
+import ./rounding { Step, not_rounded }
 import ./storage { Home }
 import ./true_counts { TrueCounts }
 
@@ -93,8 +93,8 @@ data Inputs {
     rows is none or not records.is_empty(), "--rows needs --records"
 
 data Show {
-  csv: Bool,        // print just the figures, as CSV for a spreadsheet
-  round: Step = 1,  // show every count, low and high as a multiple of N
+  csv: Bool,                  // print just the figures, as CSV for a spreadsheet
+  round: Step = not_rounded,  // show every count, low and high as a multiple of N
 }
 
 Options is cli.Cli { ledger as "--ledger FOLDER", command as "COMMAND" }
@@ -116,7 +116,7 @@ spec fn is_release(output: [u8], folder: Path, inputs: Inputs) -> Bool {
     home.path == folder
       and is_read_from(true_counts, inputs)
       and read_secret(inputs.random) returned secret
-      and report.is_publication(output, book, at, 1)
+      and report.is_publication(output, book, at, not_rounded)
       and book.releases[at].name == true_counts.plan.name
       and book.releases[at].fingerprint == true_counts.fingerprint()
   }
@@ -135,7 +135,7 @@ fn release(home: Home, inputs: Inputs) -> Text {
     fail bad.in_file(name_of(inputs.plan))
   }
 
-  report.publication(book, at, 1)
+  report.publication(book, at, not_rounded)
 }
 
 // The true counts, and the bytes that they were read from. `kind` is a message's word for `files`.

@@ -5,7 +5,7 @@ import ./ledger { Ledger }
 import ./noise { Epsilon }
 import ./reconcile { Figure }
 import ./release { Release }
-import ./rounding { Step }
+import ./rounding { Step, not_rounded }
 
 data Balance { total: Epsilon, spent: Epsilon, remaining: Epsilon }
 data TableCharge { name: Text, cap: Int, epsilon: Epsilon }
@@ -29,14 +29,16 @@ pub spec fn is_statement(text: [u8], book: Ledger) -> Bool {
   }
 }
 
-// The text is JSON for the release at `at`, rounded, with the balance just after it.
+// The text is JSON for the release at `at`, rounded, with the balance just after it. That
+// unrounded tables are exactly those on record is said outright, so that a repeat's figures don't
+// rest on what rounding's own claims allow.
 pub spec fn is_publication(text: [u8], book: Ledger, at: Size, step: Step) -> Bool {
   at < book.releases.size and any shown: Publication {
     json.means(text, shown)
       and shown.name == book.releases[at].name
       and shown.epsilon == book.releases[at].epsilon
       and shown.budget.is_after(book.releases[..at + 1], book.budget)
-      and if step == 1 {
+      and if step == not_rounded {
         shown.tables == book.releases[at].tables
       } else {
         rounding.are_tables_rounded(shown.tables, book.releases[at].tables, step)
@@ -91,7 +93,9 @@ pub fn publication(book: Ledger, at: Size, step: Step) -> Text {
   claim is_publication(result, book, at, step)
 
   recorded = book.releases[at].tables
-  if step == 1 { return publication_with(book, at, recorded) }  // This saves copying them.
+
+  // Rounding would give the same tables, but copying them makes a large report a tenth slower.
+  if step == not_rounded { return publication_with(book, at, recorded) }
   publication_with(book, at, rounding.round_tables(recorded, step))
 }
 

@@ -5,6 +5,9 @@ import ./release { Table }
 // Rounded figures are multiples of this.
 pub type Step = Int where 1 <= it <= 1_000_000
 
+// Every whole number is a multiple of 1, so this step leaves the figures as they are on record.
+pub const not_rounded: Step = 1
+
 pub fn round_tables(tables: [Table], step: Step) -> List<Table> uses nothing {
   claim are_tables_rounded(result, tables, step)
 
@@ -33,7 +36,8 @@ pub spec fn are_tables_rounded(shown: [Table], recorded: [Table], step: Step) ->
 pub fn round_state(figures: StateFigures, step: Step) -> StateFigures uses nothing {
   claim is_state_rounded(result, figures, step)
 
-  if step == 1 { return figures }  // This only saves time, when there's no --round.
+  // The rest would give the same figures, but makes a large CSV about 4% slower.
+  if step == not_rounded { return figures }
 
   total = (figures.state.count + step / 2).round_down(step)
   counts = round_parts(figures.districts.map(district => district.count), total, step)
