@@ -116,6 +116,7 @@ spec fn is_release(output: [u8], folder: Path, inputs: Inputs) -> Bool {
     home.path == folder
       and is_read_from(true_counts, inputs)
       and read_secret(inputs.random) returned secret
+      and check_secret(secret) returned _
       and report.is_publication(output, book, at, not_rounded)
       and book.releases[at].name == true_counts.plan.name
       and book.releases[at].fingerprint == true_counts.fingerprint()
@@ -177,7 +178,7 @@ fn read_inputs(inputs: Inputs) -> Contents {
     true_counts = counts.parse(file.source, planned) catch bad { fail bad.in_file(file.name) }
     Contents { true_counts, plan_source, files: [file], kind: "counts" }
   } else {
-    files = inputs.records.map(given => read_csv(given))
+    files = read_each_csv(inputs.records)
     true_counts = records.parse(files, planned, inputs.rows)
     Contents { true_counts, plan_source, files, kind: "records" }
   }
@@ -187,6 +188,16 @@ fn read_csv(file: cli.File) -> CsvFile {
   claim if succeeds { is_text_of(result, file) }
 
   CsvFile { name: name_of(file), source: io.read_text(file.path()) }
+}
+
+fn read_each_csv(files: [cli.File]) -> List<CsvFile> {
+  claim if succeeds {
+    result.size == files.size and every i, file in files { is_text_of(result[i], file) }
+  }
+
+  var csv_files = List<CsvFile>()
+  for file in files { csv_files.push(read_csv(file)) }
+  csv_files
 }
 
 fn name_of(file: cli.File) -> Text { "{file.path().display()}" }
