@@ -153,9 +153,11 @@ pub proof fn one_more_person(
     }
   }
 
-  // Everyone else keeps just what they did, so each sum loses only the one person's term.
+  // Everyone else keeps just what they did.
   spec all = keep_each(more, cap, districts)
   prove all.without(at) == keep_each(fewer, cap, districts)
+
+  // So each district's sum loses only the one person's term.
   prove every place in 0..districts.size {
     all.without(at).sum(own => uses_at(own, place))
       == all.sum(own => uses_at(own, place)) - uses_at(all[at], place)
