@@ -100,7 +100,7 @@ fn take_state(edit rows: Map<Cell, TrueCount>, table_name: Str, state: plan.Stat
   claim is_part_of(rows, old rows)
   claim if succeeds { is_in(result, old rows, table_name, state) }
 
-  var counts = StateCounts(state)
+  var counts = StateCounts()
   for at, district in state.districts {
     invariant is_part_of(rows, old rows)
     invariant counts.list().size == at and every i in 0..at {

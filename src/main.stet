@@ -127,20 +127,20 @@ spec fn is_release(output: [u8], folder: Path, inputs: Inputs) -> Bool {
 fn release(home: Home, inputs: Inputs) -> Text {
   claim if succeeds { is_release(result, home.path, inputs) }
 
-  contents = read_inputs(inputs)
+  (true_counts, sources) = read_inputs(inputs)
   secret = read_secret(inputs.random)
-  check_secret(secret, contents) catch bad { fail bad.in_file(name_of(inputs.random)) }
+  check_secret(secret, sources) catch bad { fail bad.in_file(name_of(inputs.random)) }
 
   // Only a new release divides its epsilon, so a share that's too small is found this late.
-  (book, at) = storage.charge(home, contents.true_counts, secret) catch BadInput(bad) {
+  (book, at) = storage.charge(home, true_counts, secret) catch BadInput(bad) {
     fail bad.in_file(name_of(inputs.plan))
   }
 
   report.publication(book, at, not_rounded)
 }
 
-// The true counts, and the bytes that they were read from. `kind` is a message's word for `files`.
-data Contents { true_counts: TrueCounts, plan_source: List<u8>, files: List<CsvFile>, kind: Text }
+// The bytes that the counts were read from. `kind` is a message's word for `files`.
+data Sources { plan: List<u8>, files: List<CsvFile>, kind: Text }
 
 // The counts were parsed from the files that the command line names.
 spec fn is_read_from(true_counts: TrueCounts, inputs: Inputs) -> Bool {
@@ -168,19 +168,19 @@ spec fn is_text_of(csv: CsvFile, file: cli.File) -> Bool {
   any io.read_text(path, _) returned source { path == file.path() and source == csv.source }
 }
 
-fn read_inputs(inputs: Inputs) -> Contents {
-  claim if succeeds { is_read_from(result.true_counts, inputs) }
+fn read_inputs(inputs: Inputs) -> (TrueCounts, Sources) {
+  claim if succeeds { is_read_from(result.0, inputs) }
 
   plan_source = io.read(inputs.plan.path())
   planned = plan.parse(plan_source) catch bad { fail bad.in_file(name_of(inputs.plan)) }
   if inputs.counts is some(given) {
     file = read_csv(given)
     true_counts = counts.parse(file.source, planned) catch bad { fail bad.in_file(file.name) }
-    Contents { true_counts, plan_source, files: [file], kind: "counts" }
+    (true_counts, Sources { plan: plan_source, files: [file], kind: "counts" })
   } else {
     files = read_each_csv(inputs.records)
     true_counts = records.parse(files, planned, inputs.rows)
-    Contents { true_counts, plan_source, files, kind: "records" }
+    (true_counts, Sources { plan: plan_source, files, kind: "records" })
   }
 }
 
@@ -213,8 +213,9 @@ fn read_secret(file: cli.File) -> List<u8> {
   reader.buffered().first_items(max_random_bytes)
 }
 
-// Randomness can't be verified, but these mistakes are easy to catch.
-fn check_secret(secret: [u8], contents: Contents) {
+// Randomness can't be verified, but these mistakes are easy to catch. Taking the sources frees
+// their memory before the release is made.
+fn check_secret(secret: [u8], take sources: Sources) {
   if secret.size < min_random_bytes {
     fail BadInput { message: "at least {min_random_bytes} random bytes are needed" }
   }
@@ -223,10 +224,10 @@ fn check_secret(secret: [u8], contents: Contents) {
     fail BadInput { message: "the bytes are all the same" }
   }
 
-  if contents.plan_source.contains(secret)
-      or contents.files.any(file => file.source.bytes.contains(secret)) {
+  if sources.plan.contains(secret)
+      or sources.files.any(file => file.source.bytes.contains(secret)) {
     fail BadInput {
-      message: "these bytes are from the plan or the {contents.kind}, so they aren't random",
+      message: "these bytes are from the plan or the {sources.kind}, so they aren't random",
     }
   }
 }

@@ -77,7 +77,7 @@ fn split_by_state(counts: [Uses], states: [plan.State]) -> List<StateCounts> {
     invariant split.size == at and start == states[..at].sum(each => each.districts.size)
     invariant split.flat_map(each => each.list()) == counts[..start]
 
-    var own = StateCounts(state)
+    var own = StateCounts()
     for i, count in counts[start..start + state.districts.size] {
       invariant own.list() == counts[start..start + i]
 

@@ -159,12 +159,7 @@ pub fn TrueCounts.new(plan: Plan, take tables: List<List<StateCounts>>) -> TrueC
   TrueCounts { plan, tables }
 }
 
-// Returns a state that has no counts yet, with room for those of its districts.
-pub fn StateCounts.new(state: plan.State) -> StateCounts {
-  var districts = List<TrueCount>()
-  districts.reserve(state.districts.size)
-  StateCounts { total: 0, districts }
-}
+pub fn StateCounts.new() -> StateCounts { StateCounts { total: 0, districts: [] } }
 
 // Adds the next district's count. Returns false if the state's total would pass the limit.
 pub fn StateCounts.add(edit self, count: Int) -> Bool {
